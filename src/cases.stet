@@ -1,8 +1,21 @@
 // What the caller knows: the rules, the appeal and each year's facts.
 import ./amounts { Change, Dollars, Share, Year }
 
+pub data Case {
+  rules: Rules,
+  appeal: Appeal,
+  years: List<TaxYear>,  // the year of the appeal, and then each later year in order
+}
+
 pub data Rules {
   cap_percent: Share,  // the most that taxable value may rise in a year
+}
+
+pub data Appeal {
+  year: Year,
+  original_taxable_value: Dollars,  // as it stood on that year's roll, before exemptions
+  corrected_market_value: Dollars,
+  corrected_taxable_value: Dollars? = none,  // if the decision sets it too
 }
 
 pub type Sale =
@@ -18,3 +31,71 @@ pub data TaxYear {
 }
 
 pub fn TaxYear.resets(self) -> Bool { @sale is some(:resetting) }
+
+// Why a case is refused. Each of these would make the refund a guess.
+pub type Problem =
+  | no_years
+  | unexpected_year(expected: Int, found: Year)
+  | taxable_above_market
+  | reset_below_market
+  | appeal_raises_value
+  | corrected_taxable_above_market
+
+pub Problem is Shown {
+  fn text(self) -> LogLine {
+    match self {
+      :no_years => "there are no years: list at least the year of the appeal"
+      :unexpected_year(expected, found) => "expected the year {expected}, but found {found}: list each year from the appeal's, in order"
+      :taxable_above_market => "the original taxable value is above that year's market value"
+      :reset_below_market =>
+        "a sale resets the appeal's year, but the original taxable value isn't the market value"
+      :appeal_raises_value => "the appeal's corrected value is above the original one"
+      :corrected_taxable_above_market =>
+        "the corrected taxable value is above the corrected market value"
+    }
+  }
+}
+
+// Says that a case has every year from the appeal's, and doesn't contradict itself.
+pub spec fn is_sound(case: Case) -> Bool {
+  case.years.size > 0
+    and every at in 0..case.years.size { case.years[at].year == case.appeal.year + at }
+    and is_sound_appeal(case.appeal, case.years[0])
+}
+
+pub spec fn is_sound_appeal(appeal: Appeal, facts: TaxYear) -> Bool {
+  appeal.original_taxable_value <= facts.market_value
+    and appeal.corrected_market_value <= facts.market_value
+    and (facts.sale != :resetting or appeal.original_taxable_value == facts.market_value)
+    and if appeal.corrected_taxable_value is some(value) {
+      value <= appeal.original_taxable_value and value <= appeal.corrected_market_value
+    }
+}
+
+// Fails with the first Problem that the case has.
+pub fn Case.check(self) {
+  claim succeeds == is_sound(self)
+
+  first = @years.first() else fail Problem.no_years
+  for at, facts in @years {
+    expected = @appeal.year + at
+    if facts.year != expected { fail Problem.unexpected_year(expected, facts.year) }
+  }
+
+  check_appeal(@appeal, first)
+}
+
+fn check_appeal(appeal: Appeal, facts: TaxYear) {
+  if appeal.original_taxable_value > facts.market_value { fail Problem.taxable_above_market }
+  if appeal.corrected_market_value > facts.market_value { fail Problem.appeal_raises_value }
+
+  // Most likely the sale is listed in the year that it closed, and the reset came a year later.
+  if facts.resets() and appeal.original_taxable_value != facts.market_value {
+    fail Problem.reset_below_market
+  }
+
+  if appeal.corrected_taxable_value is some(value) {
+    if value > appeal.original_taxable_value { fail Problem.appeal_raises_value }
+    if value > appeal.corrected_market_value { fail Problem.corrected_taxable_above_market }
+  }
+}

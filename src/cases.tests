@@ -1,0 +1,53 @@
+const appeal = Appeal {
+  year: 2021,
+  original_taxable_value: 350_000,
+  corrected_market_value: 300_000,
+}
+
+fn case_of(won: Appeal, years: [Year]) -> Case {
+  Case {
+    rules: Rules { cap_percent: 3 },
+    appeal: won,
+    years: years.map(year => TaxYear { year, market_value: 400_000 }),
+  }
+}
+
+fn check_with(won: Appeal) { case_of(won, [2021]).check() }
+
+test "the years run on from the appeal's, with none missing or repeated" {
+  case_of(appeal, [2021, 2022, 2023]).check()
+  expect case_of(appeal, []).check() fails :no_years
+  expect case_of(appeal, [2020, 2021]).check() fails :unexpected_year(2021, 2020)
+  expect case_of(appeal, [2022, 2021]).check() fails :unexpected_year(2021, 2022)
+  expect case_of(appeal, [2021, 2023]).check() fails :unexpected_year(2022, 2023)
+  expect case_of(appeal, [2021, 2021]).check() fails :unexpected_year(2022, 2021)
+}
+
+test "an appeal can't raise a value" {
+  check_with(Appeal { ..appeal, corrected_market_value: 400_000 })
+  expect check_with(Appeal { ..appeal, corrected_market_value: 400_001 }) fails :appeal_raises_value
+
+  raised = Appeal { ..appeal, corrected_market_value: 390_000, corrected_taxable_value: 350_001 }
+  expect check_with(raised) fails :appeal_raises_value
+}
+
+test "a taxable value above its market value is refused" {
+  expect check_with(Appeal {
+    ..appeal,
+    original_taxable_value: 400_001,
+  }) fails :taxable_above_market
+
+  expect check_with(Appeal {
+    ..appeal,
+    corrected_taxable_value: 300_001,
+  }) fails :corrected_taxable_above_market
+}
+
+test "a reset in the appeal's year has to show on the roll" {
+  var case = case_of(appeal, [2021])
+  case.years[0].sale = :resetting
+  expect case.check() fails :reset_below_market
+
+  case.appeal.original_taxable_value = 400_000
+  case.check()
+}
