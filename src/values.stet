@@ -1,18 +1,71 @@
-// Carries a taxable value from one year to the next.
+// Carries taxable value from year to year, both as it was assessed and as the appeal corrects it.
 import ./amounts { Change, Dollars, whole_percent }
-import ./cases { Rules, TaxYear }
+import ./cases { Appeal, Case, Rules, TaxYear, is_sound }
+
+// One year's taxable value, before exemptions: without the appeal, and with it.
+pub data Values { original: Dollars, corrected: Dollars }
+
+pub fn Values.gap(self) -> Int { @original - @corrected }
+
+// Returns the values for each of the case's years, or fails with a cases.Problem. It doesn't ask
+// which years can be refunded, since the old ones pass their values forward too.
+pub fn carry_forward(case: Case) -> List<Values> {
+  claim succeeds == is_sound(case)
+  claim if succeeds { result.size == case.years.size and is_carried(case, result) }
+
+  case.check()
+  var values = appealed_values(case.appeal)
+  var history: List<Values> = [values]
+  for at in 1..case.years.size {
+    invariant history.size == at and values == history[at - 1] and is_carried(case, history)
+
+    values = Values {
+      original: next_value(case.rules, values.original, case.years[at]),
+      corrected: next_value(case.rules, values.corrected, case.years[at]),
+    }
+
+    history.push(values)
+  }
+
+  history
+}
+
+// Says that a history starts with what the appeal decided, and then follows the rules each year.
+pub spec fn is_carried(case: Case, history: [Values]) -> Bool {
+  1 <= history.size <= case.years.size
+    and history[0].original == case.appeal.original_taxable_value
+    and history[0].corrected
+      == (case.appeal.corrected_taxable_value
+        else min(case.appeal.original_taxable_value, case.appeal.corrected_market_value))
+    and every at in 1..history.size {
+      follows(case.rules, history[at - 1].original, case.years[at], history[at].original)
+        and follows(case.rules, history[at - 1].corrected, case.years[at], history[at].corrected)
+    }
+}
+
+// The roll's value already has that year's cap, additions and reset in it. So unless the decision
+// sets a taxable value, the appeal only lowers the ceiling.
+fn appealed_values(appeal: Appeal) -> Values {
+  original = appeal.original_taxable_value
+  corrected = appeal.corrected_taxable_value else min(original, appeal.corrected_market_value)
+  Values { original, corrected }
+}
 
 // Returns this year's taxable value, given last year's.
 pub fn next_value(rules: Rules, previous: Dollars, facts: TaxYear) -> Dollars {
-  claim result <= facts.market_value
-  claim if facts.sale == :resetting { result == facts.market_value }
-  claim if facts.sale != :resetting { is_within_cap(rules, previous, facts, result) }
-
-  // No lower value will do: one more dollar would break the cap or pass the market value.
-  claim result == facts.market_value or not is_within_cap(rules, previous, facts, result + 1)
+  claim follows(rules, previous, facts, result)
 
   if facts.resets() { return facts.market_value }
   min(capped_value(rules, previous, facts), facts.market_value)
+}
+
+// Says that a value is the market value after a reset, and otherwise is the highest that neither
+// breaks the cap nor passes the market value.
+pub spec fn follows(rules: Rules, previous: Int, facts: TaxYear, value: Int) -> Bool {
+  if facts.sale == :resetting { return value == facts.market_value }
+  value <= facts.market_value
+    and is_within_cap(rules, previous, facts, value)
+    and (value == facts.market_value or not is_within_cap(rules, previous, facts, value + 1))
 }
 
 // Says that a value, without this year's additions, has risen by no more than the cap, and by no

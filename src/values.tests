@@ -25,3 +25,50 @@ test "only a resetting sale lifts the cap" {
   expect next_value(rules, 200_000, TaxYear { ..rising, sale: :resetting }) == 500_000
   expect next_value(rules, 200_000, TaxYear { ..rising, sale: :exempt }) == 206_000
 }
+
+const appeal = Appeal {
+  year: 2021,
+  original_taxable_value: 400_000,
+  corrected_market_value: 300_000,
+}
+
+// A house that was assessed at $400,000 in the year of the appeal.
+fn case_of(won: Appeal, later: [TaxYear]) -> Case {
+  Case { rules, appeal: won, years: [TaxYear { year: 2021, market_value: 400_000 }] + later }
+}
+
+fn pairs(case: Case) -> List<(Int, Int)> {
+  carry_forward(case).map(values => (Int(values.original), Int(values.corrected)))
+}
+
+test "the correction compounds, takes in an addition, and stops at a reset" {
+  case = case_of(appeal, [
+    rising,
+    TaxYear { year: 2023, market_value: 600_000, additions: 50_000 },
+    TaxYear { year: 2024, market_value: 650_000, sale: :resetting },
+    TaxYear { year: 2025, market_value: 700_000 },
+  ])
+  expect pairs(case) == [
+    (400_000, 300_000),
+    (412_000, 309_000),
+    (474_360, 368_270),
+    (650_000, 650_000),
+    (669_500, 669_500),
+  ]
+}
+
+test "a buyer's appeal of the reset value carries forward" {
+  var case = case_of(appeal, [rising])
+  case.years[0].sale = :resetting
+  expect pairs(case) == [(400_000, 300_000), (412_000, 309_000)]
+}
+
+test "a value that the cap held below the corrected market value stays as it is" {
+  capped = Appeal { ..appeal, original_taxable_value: 250_000 }
+  expect pairs(case_of(capped, [rising])) == [(250_000, 250_000), (257_500, 257_500)]
+}
+
+test "a decision can set the taxable value itself" {
+  ordered = Appeal { ..appeal, original_taxable_value: 250_000, corrected_taxable_value: 200_000 }
+  expect pairs(case_of(ordered, [rising])) == [(250_000, 200_000), (257_500, 206_000)]
+}
