@@ -43,6 +43,63 @@ pub spec fn is_carried(case: Case, history: [Values]) -> Bool {
     }
 }
 
+// What an owner can count on in any history that follows the rules.
+pub proof fn carried_history_is_safe(case: Case, history: [Values]) {
+  require is_sound(case), is_carried(case, history)
+
+  claim every at in 0..history.size {
+    history[at].corrected <= history[at].original <= case.years[at].market_value
+  }
+
+  // A gap that has closed never opens again.
+  claim every at in 0..history.size {
+    every later in at..history.size {
+      if history[at].gap() == 0 { history[later].gap() == 0 }
+    }
+  }
+
+  claim every at in 1..history.size {
+    if case.years[at].sale == :resetting { history[at].gap() == 0 }
+  }
+
+  last = history.size - 1
+  if last > 0 {
+    carried_history_is_safe(case, history[..last])
+    (before, now) = (history[last - 1], history[last])
+    lower_stays_lower(
+      case.rules,
+      case.years[last],
+      before.corrected,
+      before.original,
+      now.corrected,
+      now.original,
+    )
+    if before.gap() == 0 {
+      lower_stays_lower(
+        case.rules,
+        case.years[last],
+        before.original,
+        before.corrected,
+        now.original,
+        now.corrected,
+      )
+    }
+  }
+}
+
+proof fn lower_stays_lower(
+  rules: Rules,
+  facts: TaxYear,
+  low: Int,
+  high: Int,
+  next_low: Int,
+  next_high: Int,
+) {
+  require low <= high, follows(rules, low, facts, next_low), follows(rules, high, facts, next_high)
+
+  claim next_low <= next_high
+}
+
 // The roll's value already has that year's cap, additions and reset in it. So unless the decision
 // sets a taxable value, the appeal only lowers the ceiling.
 fn appealed_values(appeal: Appeal) -> Values {

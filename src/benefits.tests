@@ -1,0 +1,43 @@
+import ./amounts { Dollars }
+import ./cases { Appeal, Case, Rules }
+
+// The benefit of an appeal in 2021, of a house that was assessed and taxed at $400,000.
+fn benefit_of(corrected_market_value: Dollars, later: [TaxYear]) -> Benefit {
+  case = Case {
+    rules: Rules { cap_percent: 3 },
+    appeal: Appeal { year: 2021, original_taxable_value: 400_000, corrected_market_value },
+    years: [TaxYear { year: 2021, market_value: 400_000 }] + later,
+  }
+
+  find_benefit(case.years, values.carry_forward(case))
+}
+
+const rising = TaxYear { year: 2022, market_value: 500_000 }
+
+test "the benefit grows while both values are capped" {
+  expect benefit_of(300_000, [rising]) == :continues(Standing { year: 2022, gap: 103_000 })
+}
+
+test "a resetting sale ends the benefit, and an exempt one doesn't" {
+  expect benefit_of(300_000, [TaxYear { ..rising, sale: :resetting }])
+    == :ends(Ending { year: 2022, cause: :sale })
+  expect benefit_of(300_000, [TaxYear { ..rising, sale: :exempt }]) is :continues(_)
+}
+
+test "a fall in the market ends the benefit, and a recovery doesn't bring it back" {
+  recovery = TaxYear { year: 2023, market_value: 500_000 }
+  expect benefit_of(300_000, [TaxYear { year: 2022, market_value: 309_000 }, recovery])
+    == :ends(Ending { year: 2022, cause: :market_value })
+  expect benefit_of(300_000, [TaxYear { year: 2022, market_value: 309_001 }, recovery])
+    == :continues(Standing { year: 2023, gap: 1 })
+}
+
+test "falling prices can round a tiny gap away" {
+  expect benefit_of(399_999, [TaxYear { ..rising, inflation_percent: -0.0001 }]) is :continues(_)
+  expect benefit_of(399_999, [TaxYear { ..rising, inflation_percent: -50.0001 }])
+    == :ends(Ending { year: 2022, cause: :rounding })
+}
+
+test "an appeal that changes no taxable value has no benefit" {
+  expect benefit_of(400_000, [rising]) == :never_began
+}
