@@ -12,3 +12,12 @@ pub type Change = Percent where -100 <= it <= 100
 
 // How many of a Percent's smallest units make 100%.
 pub const whole_percent = 1_000_000
+
+// A tax rate, in dollars for each $1,000 of value.
+pub type Rate = Decimal(6)
+pub type Mills = Rate where 0 <= it <= 1000
+
+pub type Usd = Decimal(2)
+
+// One taxing body's tax for one year, or a part of it.
+pub type Tax = Usd where 0 <= it <= 1_000_000_000_000

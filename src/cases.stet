@@ -1,5 +1,5 @@
 // What the caller knows: the rules, the appeal and each year's facts.
-import ./amounts { Change, Dollars, Share, Year }
+import ./amounts { Change, Dollars, Mills, Share, Tax, Year }
 
 pub data Case {
   rules: Rules,
@@ -31,6 +31,17 @@ pub data TaxYear {
 }
 
 pub fn TaxYear.resets(self) -> Bool { @sale is some(:resetting) }
+
+pub type BodyName = Text where not it.is_blank(), "can't be blank"
+
+// What one taxing body charged in one year.
+pub data Levy {
+  body: BodyName,
+  mills: Mills,
+  exemption_percent: Share = 0,  // comes off the taxable value first
+  exemption: Dollars = 0,        // comes off what's left
+  paid: Tax,                     // the tax alone, with no fees, penalties or interest
+}
 
 // Why a case is refused. Each of these would make the refund a guess.
 pub type Problem =

@@ -1,0 +1,85 @@
+// Rebuilds one taxing body's bill for one year, and works out what it owes back.
+import ./amounts { Dollars, Tax, Usd, whole_percent }
+import ./cases { Levy }
+import ./values { Values }
+
+// The tax that an appeal saves, in three parts that add up to all of it.
+pub data Saving {
+  refund: Usd = 0,   // was paid, and comes back
+  unpaid: Usd = 0,   // wasn't paid, so it can only come off what's still owed
+  too_old: Usd = 0,  // is from a year that's past the time for a refund
+}
+
+pub data Bill { body: Text, original_tax: Tax, corrected_tax: Tax, paid: Tax, saving: Saving }
+
+// A payment that isn't the rebuilt bill may mean that a rate or an exemption was given wrongly.
+pub fn Bill.was_paid_as_rebuilt(self) -> Bool { @paid == @original_tax }
+
+pub fn rebuild_bill(levy: Levy, values: Values, is_refundable: Bool) -> Bill {
+  require values.corrected <= values.original
+
+  claim is_bill_for(levy, values, is_refundable, result)
+  claim is_fair(result)
+
+  original_tax = tax_on(values.original, levy)
+  corrected_tax = tax_on(values.corrected, levy)
+  proof tax_rises_with_value(levy, values.corrected, values.original)
+  saved = original_tax - corrected_tax
+
+  // A payment goes to the corrected tax first. What's above the original tax isn't the appeal's.
+  refund = (levy.paid - corrected_tax).clamp(0, saved)
+  saving = if is_refundable {
+    Saving { refund, unpaid: saved - refund }
+  } else {
+    Saving { too_old: saved }
+  }
+
+  Bill { body: levy.body, original_tax, corrected_tax, paid: levy.paid, saving }
+}
+
+// Says that a bill has the levy's tax on each value, and refunds all that it should.
+pub spec fn is_bill_for(levy: Levy, values: Values, is_refundable: Bool, bill: Bill) -> Bool {
+  overpaid = min(bill.paid.units, bill.original_tax.units) - bill.corrected_tax.units
+  bill.body == levy.body
+    and bill.paid == levy.paid
+    and bill.original_tax.units == cents_due(values.original, levy)
+    and bill.corrected_tax.units == cents_due(values.corrected, levy)
+    and if is_refundable {
+      bill.saving.refund.units == max(overpaid, 0) and bill.saving.too_old == 0
+    } else {
+      bill.saving.refund == 0 and bill.saving.unpaid == 0
+    }
+}
+
+// Says that a bill harms neither the owner nor the taxing body, whatever the rules are.
+pub spec fn is_fair(bill: Bill) -> Bool {
+  saving = bill.saving
+  0 <= saving.refund <= bill.paid
+    and saving.unpaid >= 0
+    and saving.too_old >= 0
+    and saving.refund + saving.unpaid + saving.too_old == bill.original_tax - bill.corrected_tax
+    and (saving.refund == 0 or bill.paid - saving.refund >= bill.corrected_tax)
+}
+
+// Each body's tax is rounded by itself, as a line on a bill is, with half a cent going up.
+fn tax_on(value: Dollars, levy: Levy) -> Tax {
+  claim result.units == cents_due(value, levy)
+
+  after_percent = value * (whole_percent - levy.exemption_percent.units) / whole_percent
+  taxed = max(after_percent - levy.exemption, 0)
+  Usd(taxed).mul_div(levy.mills.units, whole_rate, :half_up) else never
+}
+
+// How many of a Rate's smallest units make 1,000 mills, which is all of a value.
+const whole_rate = 1_000_000_000
+
+pub spec fn cents_due(value: Int, levy: Levy) -> Int {
+  taxed = value * (1_000_000 - levy.exemption_percent.units) / 1_000_000 - levy.exemption
+  if taxed <= 0 { 0 } else { (taxed * levy.mills.units + 5_000_000) / 10_000_000 }
+}
+
+proof fn tax_rises_with_value(levy: Levy, low: Int, high: Int) {
+  require 0 <= low <= high
+
+  claim cents_due(low, levy) <= cents_due(high, levy)
+}
