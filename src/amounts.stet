@@ -1,6 +1,7 @@
 // The units that a case is written in. Each range is checked where a number comes in.
 
 pub type Year = Int where 1 <= it <= 9999
+pub type YearCount = Int where 0 <= it <= 9999
 
 // A value on the tax roll, in whole dollars.
 pub type Dollars = Int where 0 <= it <= 1_000_000_000_000

@@ -4,8 +4,13 @@ import ./cases { Appeal, Case, Rules }
 // The benefit of an appeal in 2021, of a house that was assessed and taxed at $400,000.
 fn benefit_of(corrected_market_value: Dollars, later: [TaxYear]) -> Benefit {
   case = Case {
-    rules: Rules { cap_percent: 3 },
-    appeal: Appeal { year: 2021, original_taxable_value: 400_000, corrected_market_value },
+    rules: Rules { cap_percent: 3, refund_years: 3 },
+    appeal: Appeal {
+      year: 2021,
+      claim_year: 2026,
+      original_taxable_value: 400_000,
+      corrected_market_value,
+    },
     years: [TaxYear { year: 2021, market_value: 400_000 }] + later,
   }
 

@@ -1,5 +1,5 @@
 // What the caller knows: the rules, the appeal and each year's facts.
-import ./amounts { Change, Dollars, Mills, Share, Tax, Year }
+import ./amounts { Change, Dollars, Mills, Share, Tax, Year, YearCount }
 
 pub data Case {
   rules: Rules,
@@ -7,12 +7,18 @@ pub data Case {
   years: List<TaxYear>,  // the year of the appeal, and then each later year in order
 }
 
+pub fn Case.is_refundable(self, year: Year) -> Bool {
+  year >= @appeal.claim_year - @rules.refund_years
+}
+
 pub data Rules {
-  cap_percent: Share,  // the most that taxable value may rise in a year
+  cap_percent: Share,       // the most that taxable value may rise in a year
+  refund_years: YearCount,  // how many years before the claim's can still be refunded
 }
 
 pub data Appeal {
-  year: Year,
+  year: Year,                       // the tax year that was overvalued
+  claim_year: Year,                 // when the refund was claimed
   original_taxable_value: Dollars,  // as it stood on that year's roll, before exemptions
   corrected_market_value: Dollars,
   corrected_taxable_value: Dollars? = none,  // if the decision sets it too
@@ -28,6 +34,7 @@ pub data TaxYear {
   inflation_percent: Change? = none,  // takes the place of the cap, if it's lower
   additions: Dollars = 0,             // improvements that are taxed for the first time this year
   sale: Sale? = none,                 // a sale that takes effect on this year's roll
+  levies: List<Levy> = [],            // without these, the year only passes its value forward
 }
 
 pub fn TaxYear.resets(self) -> Bool { @sale is some(:resetting) }
@@ -47,6 +54,8 @@ pub data Levy {
 pub type Problem =
   | no_years
   | unexpected_year(expected: Int, found: Year)
+  | repeated_body(year: Year, body: Text)
+  | claim_before_appeal
   | taxable_above_market
   | reset_below_market
   | appeal_raises_value
@@ -57,6 +66,9 @@ pub Problem is Shown {
     match self {
       :no_years => "there are no years: list at least the year of the appeal"
       :unexpected_year(expected, found) => "expected the year {expected}, but found {found}: list each year from the appeal's, in order"
+      :repeated_body(year, body) =>
+        "{body} is listed twice in {year}: give each of its levies a name of its own"
+      :claim_before_appeal => "the claim's year is before the year that was appealed"
       :taxable_above_market => "the original taxable value is above that year's market value"
       :reset_below_market =>
         "a sale resets the appeal's year, but the original taxable value isn't the market value"
@@ -71,11 +83,19 @@ pub Problem is Shown {
 pub spec fn is_sound(case: Case) -> Bool {
   case.years.size > 0
     and every at in 0..case.years.size { case.years[at].year == case.appeal.year + at }
+    and every facts in case.years { has_distinct_bodies(facts.levies) }
     and is_sound_appeal(case.appeal, case.years[0])
 }
 
+pub spec fn has_distinct_bodies(levies: [Levy]) -> Bool {
+  every at in 0..levies.size {
+    every earlier in 0..at { levies[earlier].body != levies[at].body }
+  }
+}
+
 pub spec fn is_sound_appeal(appeal: Appeal, facts: TaxYear) -> Bool {
-  appeal.original_taxable_value <= facts.market_value
+  appeal.year <= appeal.claim_year
+    and appeal.original_taxable_value <= facts.market_value
     and appeal.corrected_market_value <= facts.market_value
     and (facts.sale != :resetting or appeal.original_taxable_value == facts.market_value)
     and if appeal.corrected_taxable_value is some(value) {
@@ -91,12 +111,32 @@ pub fn Case.check(self) {
   for at, facts in @years {
     expected = @appeal.year + at
     if facts.year != expected { fail Problem.unexpected_year(expected, facts.year) }
+    check_bodies(facts)
   }
 
   check_appeal(@appeal, first)
 }
 
+// A line that was entered twice would be refunded twice.
+fn check_bodies(facts: TaxYear) {
+  claim succeeds == has_distinct_bodies(facts.levies)
+
+  var seen = Set<Text>()
+  for at, levy in facts.levies {
+    invariant has_distinct_bodies(facts.levies[..at])
+    invariant every body in seen {
+      any earlier in 0..at { facts.levies[earlier].body == body }
+    }
+
+    invariant every earlier in 0..at { seen.has(facts.levies[earlier].body) }
+
+    if seen.has(levy.body) { fail Problem.repeated_body(facts.year, levy.body) }
+    seen.add(levy.body)
+  }
+}
+
 fn check_appeal(appeal: Appeal, facts: TaxYear) {
+  if appeal.claim_year < appeal.year { fail Problem.claim_before_appeal }
   if appeal.original_taxable_value > facts.market_value { fail Problem.taxable_above_market }
   if appeal.corrected_market_value > facts.market_value { fail Problem.appeal_raises_value }
 

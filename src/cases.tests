@@ -1,12 +1,13 @@
 const appeal = Appeal {
   year: 2021,
+  claim_year: 2026,
   original_taxable_value: 350_000,
   corrected_market_value: 300_000,
 }
 
 fn case_of(won: Appeal, years: [Year]) -> Case {
   Case {
-    rules: Rules { cap_percent: 3 },
+    rules: Rules { cap_percent: 3, refund_years: 3 },
     appeal: won,
     years: years.map(year => TaxYear { year, market_value: 400_000 }),
   }
@@ -50,4 +51,26 @@ test "a reset in the appeal's year has to show on the roll" {
 
   case.appeal.original_taxable_value = 400_000
   case.check()
+}
+
+test "a taxing body is listed once in a year" {
+  var case = case_of(appeal, [2021, 2022])
+  for edit facts in case.years {
+    facts.levies = ["City", "School"].map(body => Levy { body, mills: 1, paid: 0 })
+  }
+
+  case.check()
+  case.years[1].levies.push(Levy { body: "City", mills: 2, paid: 0 })
+  expect case.check() fails :repeated_body(2022, "City")
+}
+
+test "a refund isn't claimed before the year that it's for" {
+  check_with(Appeal { ..appeal, claim_year: 2021 })
+  expect check_with(Appeal { ..appeal, claim_year: 2020 }) fails :claim_before_appeal
+}
+
+test "a claim in 2026 reaches back three years, and covers the years since" {
+  case = case_of(appeal, [2021])
+  expect not case.is_refundable(2022)
+  expect case.is_refundable(each(2023, 2026, 2027))
 }

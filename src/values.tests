@@ -1,4 +1,4 @@
-const rules = Rules { cap_percent: 3 }
+const rules = Rules { cap_percent: 3, refund_years: 3 }
 const rising = TaxYear { year: 2022, market_value: 500_000 }
 
 test "the value rises by the cap, rounded down to a dollar" {
@@ -28,6 +28,7 @@ test "only a resetting sale lifts the cap" {
 
 const appeal = Appeal {
   year: 2021,
+  claim_year: 2026,
   original_taxable_value: 400_000,
   corrected_market_value: 300_000,
 }
