@@ -10,6 +10,15 @@ pub data Saving {
   too_old: Usd = 0,  // is from a year that's past the time for a refund
 }
 
+// Returns none if a sum has too many cents for an Int.
+pub fn Saving.plus(self, other: Saving) -> Saving? {
+  Saving {
+    refund: try @refund.checked_add(other.refund),
+    unpaid: try @unpaid.checked_add(other.unpaid),
+    too_old: try @too_old.checked_add(other.too_old),
+  }
+}
+
 pub data Bill { body: Text, original_tax: Tax, corrected_tax: Tax, paid: Tax, saving: Saving }
 
 // A payment that isn't the rebuilt bill may mean that a rate or an exemption was given wrongly.
