@@ -1,8 +1,10 @@
 // The library's entry point: `rebuild` takes a cases.Case, and returns what the appeal is worth.
+part promises
+
 import ./amounts { Dollars, Year }
 import ./benefits { Benefit }
-import ./bills { Bill, Saving }
-import ./cases { Case, TaxYear }
+import ./bills { Bill, Saving, is_bill_for, is_fair }
+import ./cases { Case, TaxYear, is_sound }
 import ./values { Values }
 
 pub data Report {
@@ -30,16 +32,31 @@ pub TooLarge is Shown {
 
 // Fails with a cases.Problem or TooLarge.
 pub fn rebuild(case: Case) -> Report {
+  claim if succeeds { is_sound(case) and follows_the_rules(case, result) }
+  claim if succeeds { stays_under_market(case, result.years) }
+  claim if succeeds { stops_at_resets(case, result.years) }
+  claim if succeeds { refunds_no_old_year(case, result.years) }
+  claim if succeeds { harms_nobody(result.years) }
+  claim if succeeds { adds_up(result) }
+
   history = values.carry_forward(case)
   proof values.carried_history_is_safe(case, history)
 
   var years = List<RebuiltYear>(), total = Saving {}
   for at, facts in case.years {
+    invariant years.size == at and is_total(total, years.map(each => each.total))
+    invariant every done in 0..at {
+      is_year_for(case, case.years[done], history[done], years[done])
+    }
+
+    invariant every each in years { is_settled(each) }
+
     rebuilt = rebuild_year(case, facts, history[at])
     total = total.plus(rebuilt.total) else fail TooLarge {}
     years.push(rebuilt)
   }
 
+  prove years.map(each => each.taxable_value) == history
   bodies = totals_by_body(years)
   Report { years, bodies, total, benefit: benefits.find_benefit(case.years, history) }
 }
@@ -47,9 +64,20 @@ pub fn rebuild(case: Case) -> Report {
 fn rebuild_year(case: Case, facts: TaxYear, taxable_value: Values) -> RebuiltYear {
   require taxable_value.corrected <= taxable_value.original
 
+  claim if succeeds {
+    is_year_for(case, facts, taxable_value, result) and is_settled(result)
+  }
+
   is_refundable = case.is_refundable(facts.year)
   var rebuilt = List<Bill>(), total = Saving {}
-  for levy in facts.levies {
+  for at, levy in facts.levies {
+    invariant rebuilt.size == at and is_total(total, rebuilt.map(each => each.saving))
+    invariant every done in 0..at {
+      is_bill_for(facts.levies[done], taxable_value, is_refundable, rebuilt[done])
+    }
+
+    invariant every each in rebuilt { is_fair(each) }
+
     bill = bills.rebuild_bill(levy, taxable_value, is_refundable)
     total = total.plus(bill.saving) else fail TooLarge {}
     rebuilt.push(bill)
@@ -68,13 +96,42 @@ fn rebuild_year(case: Case, facts: TaxYear, taxable_value: Values) -> RebuiltYea
 }
 
 fn totals_by_body(years: [RebuiltYear]) -> Map<Text, Saving> {
+  proved require every rebuilt in years { is_settled(rebuilt) }
+
+  claim if succeeds { are_body_totals(result, years) }
+  claim if succeeds {
+    have_same_totals(result.values(), years.map(rebuilt => rebuilt.total))
+  }
+
   var totals = Map<Text, Saving>()
-  for rebuilt in years {
-    for bill in rebuilt.bills {
-      so_far = totals.get(bill.body) else Saving {}
-      totals[bill.body] = so_far.plus(bill.saving) else fail TooLarge {}
-    }
+  for at, rebuilt in years {
+    invariant are_body_totals(totals, years[..at])
+    invariant have_same_totals(totals.values(), years[..at].map(each => each.total))
+
+    add_by_body(edit totals, rebuilt.bills)
   }
 
   totals
+}
+
+fn add_by_body(edit totals: Map<Text, Saving>, added: [Bill]) {
+  claim if succeeds {
+    have_same_totals(totals.values(), (old totals).values() + added.map(bill => bill.saving))
+  }
+
+  claim if succeeds {
+    every body: Text {
+      refund_listed(body, totals) == refund_listed(body, old totals) + refund_from(body, added)
+    }
+  }
+
+  for at, bill in added {
+    invariant have_same_totals(
+      totals.values(),
+      (old totals).values() + added[..at].map(each => each.saving),
+    )
+
+    so_far = totals.get(bill.body) else Saving {}
+    totals[bill.body] = so_far.plus(bill.saving) else fail TooLarge {}
+  }
 }

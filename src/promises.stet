@@ -1,0 +1,113 @@
+// The terms in which `rebuild` states its claims.
+part of reports
+
+// The report has the values, the bills and the benefit that the rules give for the case.
+pub spec fn follows_the_rules(case: Case, report: Report) -> Bool {
+  history = report.years.map(rebuilt => rebuilt.taxable_value)
+  history.size == case.years.size
+    and values.is_carried(case, history)
+    and benefits.describes(report.benefit, case.years, history)
+    and every at in 0..history.size {
+      is_year_for(case, case.years[at], history[at], report.years[at])
+    }
+}
+
+pub spec fn is_year_for(
+  case: Case,
+  facts: TaxYear,
+  taxable_value: Values,
+  rebuilt: RebuiltYear,
+) -> Bool {
+  rebuilt.year == facts.year
+    and rebuilt.taxable_value == taxable_value
+    and rebuilt.market_value
+      == if facts.year == case.appeal.year {
+        case.appeal.corrected_market_value
+      } else {
+        facts.market_value
+      }
+    and rebuilt.is_refundable == (case.appeal.claim_year - facts.year <= case.rules.refund_years)
+    and rebuilt.bills.size == facts.levies.size
+    and every at in 0..facts.levies.size {
+      is_bill_for(facts.levies[at], taxable_value, rebuilt.is_refundable, rebuilt.bills[at])
+    }
+}
+
+pub spec fn stays_under_market(case: Case, years: [RebuiltYear]) -> Bool {
+  years.size == case.years.size and every at in 0..years.size {
+    years[at].taxable_value.original <= case.years[at].market_value
+      and years[at].taxable_value.corrected <= years[at].market_value <= case.years[at].market_value
+  }
+}
+
+// From a reset on, the appeal changes no value and saves nothing, whatever was paid. A reset in the
+// appeal's own year doesn't count, since it's the reset value that was appealed.
+pub spec fn stops_at_resets(case: Case, years: [RebuiltYear]) -> Bool {
+  years.size == case.years.size and every sold in 1..years.size {
+    if case.years[sold].sale == :resetting {
+      every at in sold..years.size { is_untouched(years[at]) }
+    }
+  }
+}
+
+pub spec fn is_untouched(rebuilt: RebuiltYear) -> Bool {
+  rebuilt.taxable_value.corrected == rebuilt.taxable_value.original
+    and every bill in rebuilt.bills { bill.saving == Saving {} }
+}
+
+pub spec fn refunds_no_old_year(case: Case, years: [RebuiltYear]) -> Bool {
+  every rebuilt in years {
+    if rebuilt.year + case.rules.refund_years < case.appeal.claim_year {
+      every bill in rebuilt.bills { bill.saving.refund == 0 }
+    }
+  }
+}
+
+pub spec fn harms_nobody(years: [RebuiltYear]) -> Bool {
+  every rebuilt in years {
+    rebuilt.taxable_value.corrected <= rebuilt.taxable_value.original
+      and every bill in rebuilt.bills { is_fair(bill) }
+  }
+}
+
+// Each year's total is the sum of its bills. The years add up to the report's total, and so do the
+// taxing bodies.
+pub spec fn adds_up(report: Report) -> Bool {
+  is_total(report.total, report.years.map(rebuilt => rebuilt.total))
+    and every rebuilt in report.years {
+      is_total(rebuilt.total, rebuilt.bills.map(bill => bill.saving))
+    }
+    and are_body_totals(report.bodies, report.years)
+    and is_total(report.total, report.bodies.values())
+}
+
+spec fn is_settled(rebuilt: RebuiltYear) -> Bool {
+  is_total(rebuilt.total, rebuilt.bills.map(bill => bill.saving))
+    and every bill in rebuilt.bills { is_fair(bill) }
+}
+
+pub spec fn is_total(total: Saving, parts: [Saving]) -> Bool {
+  total.refund.units == parts.sum(each => each.refund.units)
+    and total.unpaid.units == parts.sum(each => each.unpaid.units)
+    and total.too_old.units == parts.sum(each => each.too_old.units)
+}
+
+spec fn have_same_totals(some_parts: [Saving], others: [Saving]) -> Bool {
+  some_parts.sum(each => each.refund.units) == others.sum(each => each.refund.units)
+    and some_parts.sum(each => each.unpaid.units) == others.sum(each => each.unpaid.units)
+    and some_parts.sum(each => each.too_old.units) == others.sum(each => each.too_old.units)
+}
+
+pub spec fn are_body_totals(totals: Map<Text, Saving>, years: [RebuiltYear]) -> Bool {
+  every body: Text {
+    refund_listed(body, totals) == years.sum(rebuilt => refund_from(body, rebuilt.bills))
+  }
+}
+
+pub spec fn refund_listed(body: Text, totals: Map<Text, Saving>) -> Int {
+  if totals.get(body) is some(total) { total.refund.units } else { 0 }
+}
+
+pub spec fn refund_from(body: Text, listed: [Bill]) -> Int {
+  listed.sum(bill => if bill.body == body { bill.saving.refund.units } else { 0 })
+}
