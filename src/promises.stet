@@ -82,7 +82,8 @@ pub spec fn adds_up(report: Report) -> Bool {
 }
 
 spec fn is_settled(rebuilt: RebuiltYear) -> Bool {
-  is_total(rebuilt.total, rebuilt.bills.map(bill => bill.saving))
+  has_no_debt(rebuilt.total)
+    and is_total(rebuilt.total, rebuilt.bills.map(bill => bill.saving))
     and every bill in rebuilt.bills { is_fair(bill) }
 }
 
@@ -110,4 +111,25 @@ pub spec fn refund_listed(body: Text, totals: Map<Text, Saving>) -> Int {
 
 pub spec fn refund_from(body: Text, listed: [Bill]) -> Int {
   listed.sum(bill => if bill.body == body { bill.saving.refund.units } else { 0 })
+}
+
+// A levy saves a trillion dollars at most, and an Int holds the cents of this many trillions.
+pub const levies_that_always_fit = 92_233
+
+pub spec fn levy_count(years: [TaxYear]) -> Int { years.sum(facts => facts.levies.size) }
+
+spec fn could_come_from(total: Saving, levies: Int) -> Bool {
+  has_no_debt(total)
+    and total.refund.units + total.unpaid.units + total.too_old.units
+      <= levies * 100_000_000_000_000
+}
+
+spec fn has_no_debt(saving: Saving) -> Bool {
+  saving.refund >= 0 and saving.unpaid >= 0 and saving.too_old >= 0
+}
+
+spec fn sums_fit(parts: [Saving]) -> Bool {
+  parts.sum(each => each.refund.units) <= Int.max_value()
+    and parts.sum(each => each.unpaid.units) <= Int.max_value()
+    and parts.sum(each => each.too_old.units) <= Int.max_value()
 }

@@ -32,6 +32,7 @@ pub TooLarge is Shown {
 
 // Fails with a cases.Problem or TooLarge.
 pub fn rebuild(case: Case) -> Report {
+  claim if is_sound(case) and levy_count(case.years) <= levies_that_always_fit { succeeds }
   claim if succeeds { is_sound(case) and follows_the_rules(case, result) }
   claim if succeeds { stays_under_market(case, result.years) }
   claim if succeeds { stops_at_resets(case, result.years) }
@@ -50,6 +51,7 @@ pub fn rebuild(case: Case) -> Report {
     }
 
     invariant every each in years { is_settled(each) }
+    invariant could_come_from(total, levy_count(case.years[..at]))
 
     rebuilt = rebuild_year(case, facts, history[at])
     total = total.plus(rebuilt.total) else fail TooLarge {}
@@ -64,9 +66,12 @@ pub fn rebuild(case: Case) -> Report {
 fn rebuild_year(case: Case, facts: TaxYear, taxable_value: Values) -> RebuiltYear {
   require taxable_value.corrected <= taxable_value.original
 
+  claim if facts.levies.size <= levies_that_always_fit { succeeds }
   claim if succeeds {
     is_year_for(case, facts, taxable_value, result) and is_settled(result)
   }
+
+  claim if succeeds { could_come_from(result.total, facts.levies.size) }
 
   is_refundable = case.is_refundable(facts.year)
   var rebuilt = List<Bill>(), total = Saving {}
@@ -77,6 +82,7 @@ fn rebuild_year(case: Case, facts: TaxYear, taxable_value: Values) -> RebuiltYea
     }
 
     invariant every each in rebuilt { is_fair(each) }
+    invariant could_come_from(total, at)
 
     bill = bills.rebuild_bill(levy, taxable_value, is_refundable)
     total = total.plus(bill.saving) else fail TooLarge {}
@@ -98,6 +104,7 @@ fn rebuild_year(case: Case, facts: TaxYear, taxable_value: Values) -> RebuiltYea
 fn totals_by_body(years: [RebuiltYear]) -> Map<Text, Saving> {
   proved require every rebuilt in years { is_settled(rebuilt) }
 
+  claim if sums_fit(years.map(rebuilt => rebuilt.total)) { succeeds }
   claim if succeeds { are_body_totals(result, years) }
   claim if succeeds {
     have_same_totals(result.values(), years.map(rebuilt => rebuilt.total))
@@ -106,6 +113,7 @@ fn totals_by_body(years: [RebuiltYear]) -> Map<Text, Saving> {
   var totals = Map<Text, Saving>()
   for at, rebuilt in years {
     invariant are_body_totals(totals, years[..at])
+    invariant every _, total in totals { has_no_debt(total) }
     invariant have_same_totals(totals.values(), years[..at].map(each => each.total))
 
     add_by_body(edit totals, rebuilt.bills)
@@ -115,6 +123,11 @@ fn totals_by_body(years: [RebuiltYear]) -> Map<Text, Saving> {
 }
 
 fn add_by_body(edit totals: Map<Text, Saving>, added: [Bill]) {
+  proved require every _, total in totals { has_no_debt(total) }
+  proved require every bill in added { has_no_debt(bill.saving) }
+
+  claim every _, total in totals { has_no_debt(total) }
+  claim if sums_fit((old totals).values() + added.map(bill => bill.saving)) { succeeds }
   claim if succeeds {
     have_same_totals(totals.values(), (old totals).values() + added.map(bill => bill.saving))
   }
@@ -126,6 +139,7 @@ fn add_by_body(edit totals: Map<Text, Saving>, added: [Bill]) {
   }
 
   for at, bill in added {
+    invariant every _, total in totals { has_no_debt(total) }
     invariant have_same_totals(
       totals.values(),
       (old totals).values() + added[..at].map(each => each.saving),
