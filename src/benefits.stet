@@ -1,5 +1,6 @@
 // Finds when an appeal's benefit runs out. The benefit is the gap between the original and the
 // corrected taxable value, whether or not a year's tax can still be refunded.
+import json { Json }
 import ./amounts { Year }
 import ./cases { TaxYear }
 import ./values { Values }
@@ -8,6 +9,8 @@ pub type Benefit =
   | never_began  // the appeal left its own year's taxable value as it was
   | ends(Ending)
   | continues(Standing)
+
+pub Benefit is Json { tag = :member("status") }
 
 // `year` is the first one with no benefit.
 pub data Ending { year: Year, cause: Cause }

@@ -36,7 +36,7 @@ pub fn rebuild_bill(levy: Levy, values: Values, is_refundable: Bool) -> Bill {
   saved = original_tax - corrected_tax
 
   // A payment goes to the corrected tax first. What's above the original tax isn't the appeal's.
-  refund = (levy.paid - corrected_tax).clamp(0, saved)
+  refund = min(max(levy.paid - corrected_tax, 0), saved)
   saving = if is_refundable {
     Saving { refund, unpaid: saved - refund }
   } else {

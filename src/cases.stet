@@ -1,4 +1,5 @@
 // What the caller knows: the rules, the appeal and each year's facts.
+import json { Json }
 import ./amounts { Change, Dollars, Mills, Share, Tax, Year, YearCount }
 
 pub data Case {
@@ -6,6 +7,8 @@ pub data Case {
   appeal: Appeal,
   years: List<TaxYear>,  // the year of the appeal, and then each later year in order
 }
+
+pub Case is Json
 
 pub fn Case.is_refundable(self, year: Year) -> Bool {
   year >= @appeal.claim_year - @rules.refund_years

@@ -1,6 +1,7 @@
 // The library's entry point: `rebuild` takes a cases.Case, and returns what the appeal is worth.
 part promises
 
+import json { Json }
 import ./amounts { Dollars, Year }
 import ./benefits { Benefit }
 import ./bills { Bill, Saving, is_bill_for, is_fair }
@@ -13,6 +14,8 @@ pub data Report {
   total: Saving,
   benefit: Benefit,
 }
+
+pub Report is Json
 
 pub data RebuiltYear {
   year: Year,
@@ -32,6 +35,7 @@ pub TooLarge is Shown {
 
 // Fails with a cases.Problem or TooLarge.
 pub fn rebuild(case: Case) -> Report {
+  claim never panics
   claim if is_sound(case) and levy_count(case.years) <= levies_that_always_fit { succeeds }
   claim if succeeds { is_sound(case) and follows_the_rules(case, result) }
   claim if succeeds { stays_under_market(case, result.years) }

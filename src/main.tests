@@ -1,0 +1,88 @@
+// These tests run the real main on a simulated machine.
+import tasks
+import server/scenarios { CommandResult, run_command }
+
+const house: Str = embed "../examples/house.json"
+
+fn with_tool(scene: fn()) {
+  scenarios.run(main, autostart: false, files: [("house.json", house)], scene)
+}
+
+// Expects the example to be refused once a part of it is replaced.
+fn expect_refusal(part: Str, replacement: Str, message: Str) {
+  expect run_command("", input: house.replace(part, replacement))
+    == CommandResult { exit_code: 1, stderr: "refund: {message}\n" }
+}
+
+test "the example's report, as JSON" with scenarios {
+  with_tool(() => {
+    printed = run_command("house.json")
+    expect json.decode_strict<reports.Report>(printed.stdout)
+      == reports.rebuild(json.decode<Case>(house))
+    expect printed.stdout.words()
+      .list()
+      .join("")
+      .ends_with(
+        `"total":{"refund":2092.35,"unpaid":276.62,"too_old":1503.99},`
+          + `"benefit":{"status":"ends","year":2026,"cause":"sale"}}`
+      )
+    expect run_command(each("", "-"), input: house) == CommandResult { stdout: printed.stdout }
+  })
+}
+
+test "a number that's out of range or too exact is refused, with its place" with scenarios {
+  with_tool(() => {
+    expect_refusal("455000", "-1", `"years[1].market_value": must be 0 to 1000000000000`)
+    expect_refusal("5.0734", "1000.1", `"years[1].levies[0].mills": must be 0 to 1000`)
+    expect_refusal(
+      "1836.57",
+      "1836.575",
+      `"years[1].levies[0].paid": must have at most 2 digits after the point`,
+    )
+    expect_refusal("1836.57", "-0.01", `"years[1].levies[0].paid": must be 0 to 1000000000000`)
+  })
+}
+
+test "a misspelled, missing or blank field is refused" with scenarios {
+  with_tool(() => {
+    expect_refusal(
+      `"sale"`,
+      `"sold"`,
+      `"years[5]": line 30: the name at column 44 isn't allowed here`,
+    )
+    expect_refusal(`, "paid": 1836.57`, "", `"years[1].levies[0].paid": is needed`)
+    expect_refusal("County", " ", `"years[0].levies[0].body": can't be blank`)
+  })
+}
+
+test "a case that contradicts itself is refused" with scenarios {
+  with_tool(() => {
+    expect_refusal(
+      "2023",
+      "2024",
+      `expected the year 2023, but found 2024: list each year from the appeal's, in order`,
+    )
+    expect_refusal(
+      "County",
+      "School",
+      `"School" is listed twice in 2021: give each of its levies a name of its own`,
+    )
+  })
+}
+
+test "a file that can't be read" with scenarios {
+  with_tool(() => {
+    expect run_command("x")
+      == CommandResult { exit_code: 2, stderr: "refund: \"x\": no such file or folder\n" }
+  })
+}
+
+test "damaged input is answered or refused" (position: u16, new_byte: u8?) {
+  var input = copy house.bytes
+  index = Int(position) % input.size
+  if new_byte is some(byte) { input[index] = byte } else { input.truncate(index) }
+  _ = tasks.isolated(
+    limits: tasks.Limits { cpu: :total(1s), memory: 1 << 28 },
+    () => answer(input).size catch _ { 0 },
+  )
+}
