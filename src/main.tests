@@ -3,6 +3,7 @@ import tasks
 import server/scenarios { CommandResult, run_command }
 
 const house: Str = embed "../examples/house.json"
+const house_statement: Str = embed "../examples/house.txt"
 
 fn with_tool(scene: fn()) {
   scenarios.run(main, autostart: false, files: [("house.json", house)], scene)
@@ -14,9 +15,16 @@ fn expect_refusal(part: Str, replacement: Str, message: Str) {
     == CommandResult { exit_code: 1, stderr: "refund: {message}\n" }
 }
 
+test "the example's statement, from a file or from standard input" with scenarios {
+  with_tool(() => {
+    expect run_command("house.json") == CommandResult { stdout: house_statement }
+    expect run_command(each("", "-"), input: house) == CommandResult { stdout: house_statement }
+  })
+}
+
 test "the example's report, as JSON" with scenarios {
   with_tool(() => {
-    printed = run_command("house.json")
+    printed = run_command("--json house.json")
     expect json.decode_strict<reports.Report>(printed.stdout)
       == reports.rebuild(json.decode<Case>(house))
     expect printed.stdout.words()
@@ -26,7 +34,6 @@ test "the example's report, as JSON" with scenarios {
         `"total":{"refund":2092.35,"unpaid":276.62,"too_old":1503.99},`
           + `"benefit":{"status":"ends","year":2026,"cause":"sale"}}`
       )
-    expect run_command(each("", "-"), input: house) == CommandResult { stdout: printed.stdout }
   })
 }
 
@@ -77,12 +84,12 @@ test "a file that can't be read" with scenarios {
   })
 }
 
-test "damaged input is answered or refused" (position: u16, new_byte: u8?) {
+test "damaged input is answered or refused" (position: u16, new_byte: u8?, as_json: Bool) {
   var input = copy house.bytes
   index = Int(position) % input.size
   if new_byte is some(byte) { input[index] = byte } else { input.truncate(index) }
   _ = tasks.isolated(
     limits: tasks.Limits { cpu: :total(1s), memory: 1 << 28 },
-    () => answer(input).size catch _ { 0 },
+    () => answer(input, as_json).size catch _ { 0 },
   )
 }
