@@ -1,0 +1,52 @@
+#!/bin/sh
+# Runs the built program, $PROGRAM, on a case with every year that there can be, and checks its
+# exit codes. It starts in an empty folder.
+set -eu
+
+# Runs a command, saves what it prints in the files out and err, and checks its exit code.
+expect_exit() {
+  expected_code=$1
+  shift
+  code=0
+  "$@" > out 2> err || code=$?
+  if [ "$code" != "$expected_code" ]; then
+    echo "$*: expected exit code $expected_code, but got $code: $(cat err)"
+    exit 1
+  fi
+}
+
+expect_text() {
+  grep -qF -- "$2" "$1" || { echo "expected '$2' in $1, but got: $(head "$1")"; exit 1; }
+}
+
+# The value never rises, so each of 20 bodies saves $1,000 in each of 9,999 years.
+awk 'BEGIN {
+  print "{\"rules\": {\"cap_percent\": 0, \"refund_years\": 9},"
+  print "\"appeal\": {\"year\": 1, \"claim_year\": 9999,"
+  print "\"original_taxable_value\": 400000, \"corrected_market_value\": 300000}, \"years\": ["
+  for (year = 1; year <= 9999; year++) {
+    printf "%s{\"year\": %d, \"market_value\": 400000, \"levies\": [", (year > 1 ? "," : ""), year
+    for (body = 1; body <= 20; body++)
+      printf "%s{\"body\": \"b%d\", \"mills\": 10, \"paid\": 4000}", (body > 1 ? "," : ""), body
+    print "]}"
+  }
+  print "]}"
+}' > long.json
+
+expect_exit 0 "$PROGRAM" long.json
+expect_text out 'The refund is $200,000.00.'
+expect_text out 'Another $199,780,000.00 is too old for a refund.'
+expect_text out 'in 9999 the taxable value is still $100,000 lower.'
+
+expect_exit 0 "$PROGRAM" --json < long.json
+expect_text out '"refund": 200000.00'
+
+echo '{}' > empty.json
+expect_exit 1 "$PROGRAM" empty.json
+expect_text err '"rules": is needed'
+
+expect_exit 2 "$PROGRAM" missing.json
+expect_text err 'no such file or folder'
+
+expect_exit 0 "$PROGRAM" --help
+expect_text out usage
