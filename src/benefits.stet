@@ -3,7 +3,7 @@
 import json { Json }
 import ./amounts { Year }
 import ./cases { TaxYear }
-import ./values { Values }
+import ./values { Values, gap_of }
 
 pub type Benefit =
   | never_began  // the appeal left its own year's taxable value as it was
@@ -40,15 +40,15 @@ pub fn find_benefit(years: [TaxYear], history: [Values]) -> Benefit {
 // Says that a Benefit names the first year with no gap, or else that there's no such year.
 pub spec fn describes(benefit: Benefit, years: [TaxYear], history: [Values]) -> Bool {
   match benefit {
-    :never_began => history[0].gap() == 0
+    :never_began => gap_of(history[0]) == 0
     :ends(ending) => any at in 1..history.size {
       years[at].year == ending.year
-        and history[at].gap() == 0
-        and every earlier in 0..at { history[earlier].gap() != 0 }
+        and gap_of(history[at]) == 0
+        and every earlier in 0..at { gap_of(history[earlier]) != 0 }
     }
     :continues(standing) => standing.year == years[years.size - 1].year
-      and standing.gap == history[history.size - 1].gap()
-      and every each in history { each.gap() != 0 }
+      and standing.gap == gap_of(history[history.size - 1])
+      and every each in history { gap_of(each) != 0 }
   }
 }
 

@@ -7,6 +7,9 @@ pub data Values { original: Dollars, corrected: Dollars }
 
 pub fn Values.gap(self) -> Int { @original - @corrected }
 
+// Claims use this, so that a slip in Values.gap can't change them too.
+pub spec fn gap_of(values: Values) -> Int { values.original - values.corrected }
+
 // Returns the values for each of the case's years, or fails with a cases.Problem. It doesn't ask
 // which years can be refunded, since the old ones pass their values forward too.
 pub fn carry_forward(case: Case) -> List<Values> {
@@ -54,12 +57,12 @@ pub proof fn carried_history_is_safe(case: Case, history: [Values]) {
   // A gap that has closed never opens again.
   claim every at in 0..history.size {
     every later in at..history.size {
-      if history[at].gap() == 0 { history[later].gap() == 0 }
+      if gap_of(history[at]) == 0 { gap_of(history[later]) == 0 }
     }
   }
 
   claim every at in 1..history.size {
-    if case.years[at].sale == :resetting { history[at].gap() == 0 }
+    if case.years[at].sale == :resetting { gap_of(history[at]) == 0 }
   }
 
   last = history.size - 1
@@ -74,7 +77,7 @@ pub proof fn carried_history_is_safe(case: Case, history: [Values]) {
       now.corrected,
       now.original,
     )
-    if before.gap() == 0 {
+    if gap_of(before) == 0 {
       lower_stays_lower(
         case.rules,
         case.years[last],
