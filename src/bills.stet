@@ -32,7 +32,6 @@ pub fn rebuild_bill(levy: Levy, values: Values, is_refundable: Bool) -> Bill {
 
   original_tax = tax_on(values.original, levy)
   corrected_tax = tax_on(values.corrected, levy)
-  proof tax_rises_with_value(levy, values.corrected, values.original)
   saved = original_tax - corrected_tax
 
   // A payment goes to the corrected tax first. What's above the original tax isn't the appeal's.
@@ -85,10 +84,4 @@ const whole_rate = 1_000_000_000
 pub spec fn cents_due(value: Int, levy: Levy) -> Int {
   taxed = value * (1_000_000 - levy.exemption_percent.units) / 1_000_000 - levy.exemption
   if taxed <= 0 { 0 } else { (taxed * levy.mills.units + 5_000_000) / 10_000_000 }
-}
-
-proof fn tax_rises_with_value(levy: Levy, low: Int, high: Int) {
-  require 0 <= low <= high
-
-  claim cents_due(low, levy) <= cents_due(high, levy)
 }

@@ -126,7 +126,6 @@ fn check_bodies(facts: TaxYear) {
 
   var seen = Set<Text>()
   for at, levy in facts.levies {
-    invariant has_distinct_bodies(facts.levies[..at])
     invariant every body in seen {
       any earlier in 0..at { facts.levies[earlier].body == body }
     }

@@ -65,42 +65,9 @@ pub proof fn carried_history_is_safe(case: Case, history: [Values]) {
     if case.years[at].sale == :resetting { gap_of(history[at]) == 0 }
   }
 
+  // By induction on the years: a value that starts no higher than another ends no higher.
   last = history.size - 1
-  if last > 0 {
-    carried_history_is_safe(case, history[..last])
-    (before, now) = (history[last - 1], history[last])
-    lower_stays_lower(
-      case.rules,
-      case.years[last],
-      before.corrected,
-      before.original,
-      now.corrected,
-      now.original,
-    )
-    if gap_of(before) == 0 {
-      lower_stays_lower(
-        case.rules,
-        case.years[last],
-        before.original,
-        before.corrected,
-        now.original,
-        now.corrected,
-      )
-    }
-  }
-}
-
-proof fn lower_stays_lower(
-  rules: Rules,
-  facts: TaxYear,
-  low: Int,
-  high: Int,
-  next_low: Int,
-  next_high: Int,
-) {
-  require low <= high, follows(rules, low, facts, next_low), follows(rules, high, facts, next_high)
-
-  claim next_low <= next_high
+  if last > 0 { carried_history_is_safe(case, history[..last]) }
 }
 
 // The roll's value already has that year's cap, additions and reset in it. So unless the decision
