@@ -23,3 +23,21 @@ SPEC.md names no state's law, so each of these is a choice that the owner may wa
 5. Each year's refunds add up to the cent, and so do the totals by year and by taxing body.
 6. Winning never costs me: no value or tax goes up, and no refund is negative.
 7. No taxing body refunds more than I paid it, or more than the appeal saved me.
+
+## Other rules
+- The appeal year's original taxable value is taken as given, so that year's `additions` and
+  `inflation_percent` change nothing. An overvalued addition is corrected by `corrected_taxable_value`.
+- A resetting sale in the appeal's own year doesn't stop the correction, since it's the reset value
+  that was appealed. The case is refused unless that year's taxable value was its market value.
+- An appeal that raises a value is refused. One that changes no taxable value is worth nothing.
+- A claim dated before the appealed year is refused. Years after the claim can be refunded.
+- Years that are missing, repeated or out of order are refused, and so is a JSON name that's unknown.
+- A taxing body is known by its exact name. One that's listed twice in a year is refused.
+- What's left after a percent exemption is rounded down to a dollar. Half a cent of tax rounds up.
+- An exemption can bring a tax to zero, but never below.
+- A payment goes to the corrected tax first, and isn't moved to another body or year.
+- In a year that's too old, all of the saving counts as too old, whether or not it was paid.
+- The benefit is the gap in taxable value. It hasn't run out while there's a gap, even in a year
+  whose exemptions leave no tax to save.
+- The statement's "To check" lists each payment that isn't the rebuilt original tax, and each
+  refundable year that has a gap but no levies.
