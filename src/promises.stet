@@ -99,18 +99,32 @@ spec fn have_same_totals(some_parts: [Saving], others: [Saving]) -> Bool {
     and some_parts.sum(each => each.too_old.units) == others.sum(each => each.too_old.units)
 }
 
+// Each part of a body's total is the sum of that part of its own bills.
 pub spec fn are_body_totals(totals: Map<Text, Saving>, years: [RebuiltYear]) -> Bool {
   every body: Text {
-    refund_listed(body, totals) == years.sum(rebuilt => refund_from(body, rebuilt.bills))
+    every part: SavingPart {
+      cents_listed(body, part, totals)
+        == years.sum(rebuilt => cents_from(body, part, rebuilt.bills))
+    }
   }
 }
 
-pub spec fn refund_listed(body: Text, totals: Map<Text, Saving>) -> Int {
-  if totals.get(body) is some(total) { total.refund.units } else { 0 }
+pub spec type SavingPart = refund | unpaid | too_old
+
+pub spec fn cents_of(part: SavingPart, saving: Saving) -> Int {
+  match part {
+    :refund => saving.refund.units
+    :unpaid => saving.unpaid.units
+    :too_old => saving.too_old.units
+  }
 }
 
-pub spec fn refund_from(body: Text, listed: [Bill]) -> Int {
-  listed.sum(bill => if bill.body == body { bill.saving.refund.units } else { 0 })
+pub spec fn cents_listed(body: Text, part: SavingPart, totals: Map<Text, Saving>) -> Int {
+  if totals.get(body) is some(total) { cents_of(part, total) } else { 0 }
+}
+
+pub spec fn cents_from(body: Text, part: SavingPart, listed: [Bill]) -> Int {
+  listed.sum(bill => if bill.body == body { cents_of(part, bill.saving) } else { 0 })
 }
 
 // A levy saves a trillion dollars at most, and an Int holds the cents of this many trillions.

@@ -132,7 +132,10 @@ fn add_by_body(edit totals: Map<Text, Saving>, added: [Bill]) {
 
   claim if succeeds {
     every body: Text {
-      refund_listed(body, totals) == refund_listed(body, old totals) + refund_from(body, added)
+      every part: SavingPart {
+        cents_listed(body, part, totals)
+          == cents_listed(body, part, old totals) + cents_from(body, part, added)
+      }
     }
   }
 
@@ -142,6 +145,13 @@ fn add_by_body(edit totals: Map<Text, Saving>, added: [Bill]) {
       totals.values(),
       (old totals).values() + added[..at].map(each => each.saving),
     )
+
+    invariant every body: Text {
+      every part: SavingPart {
+        cents_listed(body, part, totals)
+          == cents_listed(body, part, old totals) + cents_from(body, part, added[..at])
+      }
+    }
 
     so_far = totals.get(bill.body) else Saving {}
     totals[bill.body] = so_far.plus(bill.saving) else fail TooLarge {}
