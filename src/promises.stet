@@ -127,6 +127,29 @@ pub spec fn cents_from(body: Text, part: SavingPart, listed: [Bill]) -> Int {
   listed.sum(bill => if bill.body == body { cents_of(part, bill.saving) } else { 0 })
 }
 
+// A body is listed if it sent a bill, even one that saves nothing, and otherwise it isn't.
+pub spec fn lists_who_billed(totals: Map<Text, Saving>, years: [RebuiltYear]) -> Bool {
+  every body: Text {
+    totals.has(body) == any rebuilt in years { has_bill_from(body, rebuilt.bills) }
+  }
+}
+
+pub spec fn has_bill_from(body: Text, listed: [Bill]) -> Bool {
+  any bill in listed { bill.body == body }
+}
+
+// The bodies that sent a bill, each one once, in the order of their first bills.
+pub spec fn bodies_in_order(years: [RebuiltYear]) -> [Text] {
+  last = years.last() else return []
+  with_new_bodies(bodies_in_order(years[..years.size - 1]), last.bills)
+}
+
+pub spec fn with_new_bodies(known: [Text], listed: [Bill]) -> [Text] {
+  last = listed.last() else return known
+  earlier = with_new_bodies(known, listed[..listed.size - 1])
+  if earlier.has(last.body) { earlier } else { earlier + [last.body] }
+}
+
 // A levy saves a trillion dollars at most, and an Int holds the cents of this many trillions.
 pub const levies_that_always_fit = 92_233
 
@@ -146,4 +169,10 @@ spec fn sums_fit(parts: [Saving]) -> Bool {
   parts.sum(each => each.refund.units) <= Int.max_value()
     and parts.sum(each => each.unpaid.units) <= Int.max_value()
     and parts.sum(each => each.too_old.units) <= Int.max_value()
+}
+
+spec fn is_within_sum(saving: Saving, parts: [Saving]) -> Bool {
+  saving.refund.units <= parts.sum(each => each.refund.units)
+    and saving.unpaid.units <= parts.sum(each => each.unpaid.units)
+    and saving.too_old.units <= parts.sum(each => each.too_old.units)
 }

@@ -43,6 +43,8 @@ pub fn rebuild(case: Case) -> Report {
   claim if succeeds { refunds_no_old_year(case, result.years) }
   claim if succeeds { harms_nobody(result.years) }
   claim if succeeds { adds_up(result) }
+  claim if succeeds { lists_who_billed(result.bodies, result.years) }
+  claim if succeeds { result.bodies.keys() == bodies_in_order(result.years) }
 
   history = values.carry_forward(case)
   proof values.carried_history_is_safe(case, history)
@@ -105,12 +107,18 @@ fn totals_by_body(years: [RebuiltYear]) -> Map<Text, Saving> {
   claim if sums_fit(years.map(rebuilt => rebuilt.total)) { succeeds }
   claim if succeeds { are_body_totals(result, years) }
   claim if succeeds {
+    lists_who_billed(result, years) and result.keys() == bodies_in_order(years)
+  }
+
+  claim if succeeds {
     have_same_totals(result.values(), years.map(rebuilt => rebuilt.total))
   }
 
   var totals = Map<Text, Saving>()
   for at, rebuilt in years {
     invariant are_body_totals(totals, years[..at])
+    invariant lists_who_billed(totals, years[..at])
+    invariant totals.keys() == bodies_in_order(years[..at])
     invariant every _, total in totals { has_no_debt(total) }
     invariant have_same_totals(totals.values(), years[..at].map(each => each.total))
 
@@ -139,7 +147,15 @@ fn add_by_body(edit totals: Map<Text, Saving>, added: [Bill]) {
     }
   }
 
+  claim if succeeds { totals.keys() == with_new_bodies((old totals).keys(), added) }
+  claim if succeeds {
+    every body: Text {
+      totals.has(body) == ((old totals).has(body) or has_bill_from(body, added))
+    }
+  }
+
   for at, bill in added {
+    invariant totals.keys() == with_new_bodies((old totals).keys(), added[..at])
     invariant every _, total in totals { has_no_debt(total) }
     invariant have_same_totals(
       totals.values(),
@@ -154,6 +170,11 @@ fn add_by_body(edit totals: Map<Text, Saving>, added: [Bill]) {
     }
 
     so_far = totals.get(bill.body) else Saving {}
+
+    // No saving is negative, so one body's total fits if the sum over all of them does.
+    prove is_within_sum(so_far, totals.values())
+    prove is_within_sum(bill.saving, added[at..].map(each => each.saving))
+
     totals[bill.body] = so_far.plus(bill.saving) else fail TooLarge {}
   }
 }

@@ -45,6 +45,15 @@ test "refunds by year and by taxing body" {
   expect report.benefit == :ends(Ending { year: 2024, cause: :sale })
 }
 
+test "bodies are listed in the order of their first bills, even if they save nothing" {
+  var case = sold_house()
+  case.years[0].levies.reverse()
+  case.years[3].levies.insert(0, Levy { body: "Airport", mills: 1, paid: 520 })
+  bodies = rebuild(case).bodies
+  expect bodies.keys() == ["School", "County", "Airport"]
+  expect bodies["Airport"] == Saving {}
+}
+
 test "only the appeal's year has its market value corrected" {
   expect rebuild(sold_house()).years.map(rebuilt => Int(rebuilt.market_value))
     == [300_000, 450_000, 500_000, 520_000]
