@@ -39,5 +39,7 @@ SPEC.md names no state's law, so each of these is a choice that the owner may wa
 - In a year that's too old, all of the saving counts as too old, whether or not it was paid.
 - The benefit is the gap in taxable value. It hasn't run out while there's a gap, even in a year
   whose exemptions leave no tax to save.
+- If several causes could end the benefit in one year, a resetting sale is named first, then the
+  market value, and then rounding.
 - The statement's "To check" lists each payment that isn't the rebuilt original tax, and each
   refundable year that has a gap but no levies.

@@ -37,18 +37,29 @@ pub fn find_benefit(years: [TaxYear], history: [Values]) -> Benefit {
   :ends(Ending { year: years[closed].year, cause: cause_of_ending(years[closed], history[closed]) })
 }
 
-// Says that a Benefit names the first year with no gap, or else that there's no such year.
+// Says that a Benefit names the first year with no gap and its cause, or else that there's no such
+// year.
 pub spec fn describes(benefit: Benefit, years: [TaxYear], history: [Values]) -> Bool {
   match benefit {
     :never_began => gap_of(history[0]) == 0
     :ends(ending) => any at in 1..history.size {
       years[at].year == ending.year
         and gap_of(history[at]) == 0
+        and is_cause(ending.cause, years[at], history[at])
         and every earlier in 0..at { gap_of(history[earlier]) != 0 }
     }
     :continues(standing) => standing.year == years[years.size - 1].year
       and standing.gap == gap_of(history[history.size - 1])
       and every each in history { gap_of(each) != 0 }
+  }
+}
+
+// Exactly one cause fits a year in which the two values are equal.
+pub spec fn is_cause(cause: Cause, facts: TaxYear, met: Values) -> Bool {
+  match cause {
+    :sale => facts.sale == :resetting
+    :market_value => facts.sale != :resetting and met.corrected == facts.market_value
+    :rounding => facts.sale != :resetting and met.corrected != facts.market_value
   }
 }
 

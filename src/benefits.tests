@@ -43,6 +43,19 @@ test "falling prices can round a tiny gap away" {
     == :ends(Ending { year: 2022, cause: :rounding })
 }
 
+test "a sale is the cause only if it's what closed the gap" {
+  fallen = TaxYear { year: 2022, market_value: 250_000, inflation_percent: -1 }
+  by_market: Benefit = :ends(Ending { year: 2022, cause: :market_value })
+  expect benefit_of(300_000, [TaxYear { ..fallen, sale: :exempt }]) == by_market
+  expect benefit_of(300_000, [fallen, TaxYear { ..fallen, year: 2023, sale: :resetting }])
+    == by_market
+}
+
+test "a resetting sale is the cause even if the market would have closed the gap that year" {
+  expect benefit_of(300_000, [TaxYear { year: 2022, market_value: 250_000, sale: :resetting }])
+    == :ends(Ending { year: 2022, cause: :sale })
+}
+
 test "an appeal that changes no taxable value has no benefit" {
   expect benefit_of(400_000, [rising]) == :never_began
 }

@@ -70,6 +70,32 @@ pub spec fn harms_nobody(years: [RebuiltYear]) -> Bool {
   }
 }
 
+// The statement tells the owner that falling prices rounded the benefit away. The code only gets
+// there by ruling out the other causes, so this says that prices did fall that year, and by enough
+// to shrink last year's gap to less than a dollar.
+pub spec fn blames_rounding_truly(case: Case, report: Report) -> Bool {
+  report.years.size == case.years.size and every at in 1..case.years.size {
+    if report.benefit == :ends(Ending { year: case.years[at].year, cause: :rounding }) {
+      rounds_away(gap_of(report.years[at - 1].taxable_value), case.years[at])
+    }
+  }
+}
+
+pub spec fn rounds_away(gap: Int, facts: TaxYear) -> Bool {
+  facts.inflation_percent is some(rate) and rate < 0 and gap * (1_000_000 + rate.units) < 1_000_000
+}
+
+// A year has a gap just if the benefit is said to last through it, so the values never part again.
+pub spec fn lasts_as_said(report: Report) -> Bool {
+  every rebuilt in report.years {
+    (gap_of(rebuilt.taxable_value) > 0) == match report.benefit {
+      :never_began => false
+      :ends(ending) => rebuilt.year < ending.year
+      :continues(_) => true
+    }
+  }
+}
+
 // Each year's total is the sum of its bills. The years add up to the report's total, and so do the
 // taxing bodies.
 pub spec fn adds_up(report: Report) -> Bool {

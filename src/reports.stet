@@ -3,10 +3,10 @@ part promises
 
 import json { Json }
 import ./amounts { Dollars, Year }
-import ./benefits { Benefit }
+import ./benefits { Benefit, Ending }
 import ./bills { Bill, Saving, is_bill_for, is_fair }
 import ./cases { Case, TaxYear, is_sound }
-import ./values { Values }
+import ./values { Values, gap_of }
 
 pub data Report {
   years: List<RebuiltYear>,
@@ -42,6 +42,8 @@ pub fn rebuild(case: Case) -> Report {
   claim if succeeds { stops_at_resets(case, result.years) }
   claim if succeeds { refunds_no_old_year(case, result.years) }
   claim if succeeds { harms_nobody(result.years) }
+  claim if succeeds { blames_rounding_truly(case, result) }
+  claim if succeeds { lasts_as_said(result) }
   claim if succeeds { adds_up(result) }
   claim if succeeds { lists_who_billed(result.bodies, result.years) }
   claim if succeeds { result.bodies.keys() == bodies_in_order(result.years) }
