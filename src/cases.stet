@@ -106,9 +106,37 @@ pub spec fn is_sound_appeal(appeal: Appeal, facts: TaxYear) -> Bool {
     }
 }
 
+// Says that what a refusal tells the caller is true of the case.
+pub spec fn has_problem(case: Case, problem: Problem) -> Bool {
+  appeal = case.appeal
+  first = case.years.first() else return problem is :no_years
+  match problem {
+    :no_years => false
+    :unexpected_year(expected, found) => found != expected and any at in 0..case.years.size {
+      expected == appeal.year + at and found == case.years[at].year
+    }
+    :repeated_body(year, body) => any facts in case.years {
+      facts.year == year and is_repeated(body, facts.levies)
+    }
+    :claim_before_appeal => appeal.claim_year < appeal.year
+    :taxable_above_market => appeal.original_taxable_value > first.market_value
+    :reset_below_market =>
+      first.sale == :resetting and appeal.original_taxable_value < first.market_value
+    :appeal_raises_value => appeal.corrected_market_value > first.market_value
+      or (appeal.corrected_taxable_value is some(value) and value > appeal.original_taxable_value)
+    :corrected_taxable_above_market =>
+      appeal.corrected_taxable_value is some(value) and value > appeal.corrected_market_value
+  }
+}
+
+pub spec fn is_repeated(body: Text, levies: [Levy]) -> Bool {
+  levies.count(levy => levy.body == body) >= 2
+}
+
 // Fails with the first Problem that the case has.
 pub fn Case.check(self) {
   claim succeeds == is_sound(self)
+  claim if fails Problem(problem) { has_problem(self, problem) }
 
   first = @years.first() else fail Problem.no_years
   for at, facts in @years {
@@ -123,6 +151,9 @@ pub fn Case.check(self) {
 // A line that was entered twice would be refunded twice.
 fn check_bodies(facts: TaxYear) {
   claim succeeds == has_distinct_bodies(facts.levies)
+  claim if fails Problem(problem) {
+    problem is :repeated_body(year, body) and year == facts.year and is_repeated(body, facts.levies)
+  }
 
   var seen = Set<Text>()
   for at, levy in facts.levies {

@@ -50,7 +50,35 @@ test "a number that's out of range or too exact is refused, with its place" with
   })
 }
 
-test "a misspelled, missing or blank field is refused" with scenarios {
+test "a year or a percent that's just out of range is refused" with scenarios {
+  with_tool(() => {
+    for cap in ["-0.0001", "100.0001"] {
+      expect_refusal(
+        `"cap_percent": 3`,
+        `"cap_percent": ` + cap,
+        `"rules.cap_percent": must be 0 to 100`,
+      )
+    }
+
+    for rate in ["-100.0001", "100.0001"] {
+      expect_refusal("2.4", rate, `"years[3].inflation_percent": must be -100 to 100`)
+    }
+
+    for count in ["-1", "10000"] {
+      expect_refusal(
+        `"refund_years": 3`,
+        `"refund_years": ` + count,
+        `"rules.refund_years": must be 0 to 9999`,
+      )
+    }
+
+    for year in ["0", "10000"] {
+      expect_refusal("2021", year, `"appeal.year": must be 1 to 9999`)
+    }
+  })
+}
+
+test "a misspelled, missing, repeated or blank field is refused" with scenarios {
   with_tool(() => {
     expect_refusal(
       `"sale"`,
@@ -58,6 +86,7 @@ test "a misspelled, missing or blank field is refused" with scenarios {
       `"years[5]": line 30: the name at column 44 isn't allowed here`,
     )
     expect_refusal(`, "paid": 1836.57`, "", `"years[1].levies[0].paid": is needed`)
+    expect_refusal("1836.57", `0, "paid": 1836.57`, `"years[1].levies[0].paid": appears twice`)
     expect_refusal("County", " ", `"years[0].levies[0].body": can't be blank`)
   })
 }
@@ -74,6 +103,39 @@ test "a case that contradicts itself is refused" with scenarios {
       "School",
       `"School" is listed twice in 2021: give each of its levies a name of its own`,
     )
+  })
+}
+
+test "an appeal that contradicts its year is refused, with the reason" with scenarios {
+  with_tool(() => {
+    expect_refusal(
+      `"claim_year": 2026`,
+      `"claim_year": 2020`,
+      "the claim's year is before the year that was appealed",
+    )
+    expect_refusal(
+      `"original_taxable_value": 400000`,
+      `"original_taxable_value": 400001`,
+      "the original taxable value is above that year's market value",
+    )
+    expect_refusal(
+      `"market_value": 400000`,
+      `"market_value": 400001, "sale": "resetting"`,
+      "a sale resets the appeal's year, but the original taxable value isn't the market value",
+    )
+    expect_refusal("340000", "400001", "the appeal's corrected value is above the original one")
+    expect_refusal(
+      "340000",
+      `340000, "corrected_taxable_value": 340001`,
+      "the corrected taxable value is above the corrected market value",
+    )
+  })
+}
+
+test "a case with no years is refused" with scenarios {
+  with_tool(() => {
+    years = house.cut_text(`"years":`).1 else panic("the example has years")
+    expect_refusal(years, "[]}", "there are no years: list at least the year of the appeal")
   })
 }
 

@@ -5,7 +5,7 @@ import json { Json }
 import ./amounts { Dollars, Year }
 import ./benefits { Benefit, Ending }
 import ./bills { Bill, Saving, is_bill_for, is_fair }
-import ./cases { Case, TaxYear, is_sound }
+import ./cases { Case, Problem, TaxYear, has_problem, is_sound }
 import ./values { Values, gap_of }
 
 pub data Report {
@@ -36,6 +36,9 @@ pub TooLarge is Shown {
 // Fails with a cases.Problem or TooLarge.
 pub fn rebuild(case: Case) -> Report {
   claim never panics
+  claim terminates
+  claim if not is_sound(case) { fails Problem }
+  claim if fails Problem(problem) { has_problem(case, problem) }
   claim if is_sound(case) and levy_count(case.years) <= levies_that_always_fit { succeeds }
   claim if succeeds { is_sound(case) and follows_the_rules(case, result) }
   claim if succeeds { stays_under_market(case, result.years) }

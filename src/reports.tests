@@ -89,3 +89,10 @@ test "a total is exact until it's too large to hold, and then it's refused" {
   expect rebuild(huge_case(92_233)).total.refund == 92_233_000_000_000_000
   expect rebuild(huge_case(92_234)) fails TooLarge {}
 }
+
+test "years that each fit are refused if their total doesn't" {
+  var case = huge_case(92_234 / 2)
+  case.years.push(TaxYear { ..case.years[0], year: 2022 })
+  expect rebuild(case) fails TooLarge {}
+  expect "{TooLarge {}}" == "a total is too large to count in cents"
+}

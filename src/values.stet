@@ -1,6 +1,6 @@
 // Carries taxable value from year to year, both as it was assessed and as the appeal corrects it.
 import ./amounts { Change, Dollars, whole_percent }
-import ./cases { Appeal, Case, Rules, TaxYear, is_sound }
+import ./cases { Appeal, Case, Problem, Rules, TaxYear, has_problem, is_sound }
 
 // One year's taxable value, before exemptions: without the appeal, and with it.
 pub data Values { original: Dollars, corrected: Dollars }
@@ -14,6 +14,7 @@ pub spec fn gap_of(values: Values) -> Int { values.original - values.corrected }
 // which years can be refunded, since the old ones pass their values forward too.
 pub fn carry_forward(case: Case) -> List<Values> {
   claim succeeds == is_sound(case)
+  claim if fails Problem(problem) { has_problem(case, problem) }
   claim if succeeds { result.size == case.years.size and is_carried(case, result) }
 
   case.check()
