@@ -1,79 +1,122 @@
 // Compares whole reports with a plain model, which is written from SPEC.md and NOTES.md and calls
-// none of the library's functions. It finds values by counting up, so the houses are very cheap.
+// none of the library's functions.
 import ./benefits { Benefit, Cause, Ending, Standing }
 import ./cases { Appeal, Case, Levy, Rules, Sale, TaxYear }
-import ./amounts { Percent, Rate, Usd }
+import ./amounts { Mills, Percent, Usd }
 import ./bills
 import ./reports
 import ./values
 
 type Small = Int where 0 <= it <= 300
 type Tiny = Int where 0 <= it <= 12
+type TenThousandths = Int where 0 <= it <= 9999
 
-table Body | mills_in_thousandths: Int {
-  city     | 5_000
-  county   | 12_345
-  school   | 987_650
+// A shed's values often tie or round together, and the largest property tries the arithmetic.
+table Property | top_value: Int {
+  shed         | 400
+  house        | 765_433
+  tower        | 987_654_321
+  largest      | 1_000_000_000_000
 }
 
-data DrawnLevy { body: Body, exemption: Tiny, fifths_exempt: Tiny, dimes_paid: Small }
+// Amounts are drawn for a shed, and scaled up to the property.
+fn Property.scaled(self, amount: Int) -> Int { amount * @top_value / 400 }
+
+table Body | mills: Mills {
+  city     | 5
+  county   | 12.345
+  water    | 0.123457
+  school   | 987.65
+}
+
+data DrawnPercent { whole: Tiny, fraction: TenThousandths? }
+
+fn DrawnPercent.percent(self) -> Percent { Percent.units(@whole * 10_000 + (@fraction else 0)) }
+
+data DrawnLevy {
+  body: Body,
+  exemption: Tiny,
+  fifths_exempt: Tiny,
+  more_exempt: DrawnPercent?,
+  dimes_paid: Small,
+}
 
 data DrawnYear {
   market_value: Small,
-  inflation: Tiny?,
+  inflation: DrawnPercent?,
   additions: Tiny,
   sale: Sale?,
   levies: List<DrawnLevy>,
 }
 
 data Drawn {
-  cap: Tiny,
+  cap: DrawnPercent,
   refund_years: Tiny,
   years_to_claim: Tiny,
   held_back: Tiny,
   overvalued_by: Small,
+  lowered_by_decision: Small?,  // from the highest taxable value that a decision could set
   first: DrawnYear,
   later: List<DrawnYear>,
 }
 
-fn year_of(drawn: DrawnYear, year: Int) -> TaxYear {
+fn levy_of(drawn: DrawnLevy, property: Property) -> Levy {
+  exempt = Percent(drawn.fifths_exempt % 6 * 20) + (drawn.more_exempt?.percent() else 0)
+  Levy {
+    body: drawn.body.name,
+    mills: drawn.body.mills,
+    exemption_percent: min(exempt, 100),
+    exemption: property.scaled(drawn.exemption * 10),
+    paid: Usd.units(
+      property.scaled(drawn.dimes_paid * if drawn.body == :school { 100 } else { 1 })
+    ),
+  }
+}
+
+fn year_of(drawn: DrawnYear, property: Property, year: Int) -> TaxYear {
   var levies = List<Levy>()
   for each in drawn.levies {
     if levies.any(levy => levy.body == each.body.name) { continue }
-    levies.push(Levy {
-      body: each.body.name,
-      mills: Rate.units(each.body.mills_in_thousandths * 1000),
-      exemption_percent: Percent(each.fifths_exempt % 6 * 20),
-      exemption: each.exemption * 10,
-      paid: Usd.units(each.dimes_paid * if each.body == :school { 100 } else { 1 }),
-    })
+    levies.push(levy_of(each, property))
   }
 
   TaxYear {
     year,
-    market_value: 400 - drawn.market_value,
-    inflation_percent: drawn.inflation.map(rate => Percent(rate - 6)),
-    additions: drawn.additions,
+    market_value: property.scaled(400 - drawn.market_value),
+    inflation_percent: drawn.inflation.map(rate => rate.percent() - 6),
+    additions: property.scaled(drawn.additions),
     sale: drawn.sale,
     levies,
   }
 }
 
-fn case_of(drawn: Drawn) -> Case {
-  var years: List<TaxYear> = [year_of(drawn.first, 2000)]
-  for at, later in drawn.later { years.push(year_of(later, 2001 + at)) }
+fn case_of(drawn: Drawn, property: Property) -> Case {
+  var years: List<TaxYear> = [year_of(drawn.first, property, 2000)]
+  for at, later in drawn.later { years.push(year_of(later, property, 2001 + at)) }
+
   market = years[0].market_value
+  on_roll = market
+    - if drawn.first.sale == :resetting { 0 } else { property.scaled(drawn.held_back) }
+  proved_market = max(market - property.scaled(drawn.overvalued_by), 0)
+  ceiling = min(on_roll, proved_market)
+  decided = drawn.lowered_by_decision.map(amount => max(ceiling - property.scaled(amount), 0))
   Case {
-    rules: Rules { cap_percent: Percent(drawn.cap), refund_years: drawn.refund_years },
+    rules: Rules { cap_percent: drawn.cap.percent(), refund_years: drawn.refund_years },
     appeal: Appeal {
       year: 2000,
       claim_year: 2000 + drawn.years_to_claim,
-      original_taxable_value: market
-        - if drawn.first.sale == :resetting { 0 } else { drawn.held_back },
-      corrected_market_value: max(market - drawn.overvalued_by, 0),
+      original_taxable_value: on_roll,
+      corrected_market_value: proved_market,
+      corrected_taxable_value: decided,
     },
     years,
   }
+}
+
+// The appeal year's taxable value, once it's corrected.
+fn model_start(appeal: Appeal) -> Int {
+  if appeal.corrected_taxable_value is some(decided) { return decided }
+  min(appeal.original_taxable_value, appeal.corrected_market_value)
 }
 
 // The taxable value in the year at `at`, given the value in the year of the appeal.
@@ -82,19 +125,27 @@ fn model_value(case: Case, start: Int, at: Int) -> Int {
   facts = case.years[at]
   if facts.sale == :resetting { return facts.market_value }
 
-  var percent = case.rules.cap_percent.units / 10_000
-  if facts.inflation_percent is some(rate) { percent = min(percent, rate.units / 10_000) }
-  hundredths = model_value(case, start, at - 1) * (100 + percent) + facts.additions * 100
+  var rise: Int = case.rules.cap_percent.units
+  if facts.inflation_percent is some(rate) { rise = min(rise, rate.units) }
+  millionths = model_value(case, start, at - 1) * (1_000_000 + rise) + facts.additions * 1_000_000
+
+  // It counts up a digit at a time, so that it shares no rounding with the library.
   var value = 0
-  while value < facts.market_value and (value + 1) * 100 <= hundredths { value += 1 }
+  for place in reverse 0..13 {
+    step = Int(10).pow(place)
+    while value + step <= facts.market_value and (value + step) * 1_000_000 <= millionths {
+      value += step
+    }
+  }
+
   value
 }
 
 fn model_cents(value: Int, levy: Levy) -> Int {
-  taxed = value * (100 - levy.exemption_percent.units / 10_000) / 100 - levy.exemption
+  taxed = value - (value * levy.exemption_percent.units).ceil_div(1_000_000) - levy.exemption
   if taxed < 0 { return 0 }
-  billionths = taxed * levy.mills.units
-  billionths / 10_000_000 + if billionths % 10_000_000 >= 5_000_000 { 1 } else { 0 }
+  billionths = i128(taxed) * levy.mills.units
+  Int(billionths / 10_000_000) + if billionths % 10_000_000 >= 5_000_000 { 1 } else { 0 }
 }
 
 // The saving's refunded, unpaid and too old cents.
@@ -114,8 +165,7 @@ fn added(parts: [(Int, Int, Int)]) -> (Int, Int, Int) {
   (parts.sum(part => part.0), parts.sum(part => part.1), parts.sum(part => part.2))
 }
 
-test "a report matches the model" (drawn: Drawn) {
-  case = case_of(drawn)
+fn expect_model_report(case: Case) {
   report = reports.rebuild(case)
   expect report.years.size == case.years.size
 
@@ -123,11 +173,11 @@ test "a report matches the model" (drawn: Drawn) {
   var lines = List<(Text, (Int, Int, Int))>(), benefit: Benefit? = none, gap = 0
   for at, facts in case.years {
     original = model_value(case, on_roll, at)
-    corrected = model_value(case, min(on_roll, case.appeal.corrected_market_value), at)
+    corrected = model_value(case, model_start(case.appeal), at)
     rebuilt = report.years[at]
     expect rebuilt.taxable_value == values.Values { original, corrected }
 
-    is_too_old = drawn.years_to_claim - at > drawn.refund_years
+    is_too_old = case.appeal.claim_year - facts.year > case.rules.refund_years
     savings = facts.levies.map(levy => model_saving(levy, original, corrected, is_too_old))
     expect rebuilt.bills.map(bill => cents(bill.saving)) == savings
     expect cents(rebuilt.total) == added(savings)
@@ -148,11 +198,15 @@ test "a report matches the model" (drawn: Drawn) {
   }
 
   expect report.benefit
-    == (benefit else :continues(Standing { year: 2000 + drawn.later.size, gap }))
+    == (benefit else :continues(Standing { year: case.appeal.year + case.years.size - 1, gap }))
   expect cents(report.total) == added(lines.map(line => line.1))
   by_body = lines.group_by(line => line.0)
   expect report.bodies.keys() == by_body.keys()
   for body, total in report.bodies {
     expect cents(total) == added(by_body[body].map(line => line.1))
   }
+}
+
+test "a report matches the model" (drawn: Drawn) {
+  for property in Property.all { expect_model_report(case_of(drawn, property)) }
 }
