@@ -2,8 +2,9 @@
 import ./benefits { Ending, Standing }
 import ./cases { Appeal, Case, Levy, Rules, TaxYear }
 
-fn statement_with(levies: [Levy]) -> Text {
-  statement(reports.rebuild(Case {
+// An appeal of 2021 from $400,000 down to $300,000, with the refund claimed that year.
+fn case_with(levies: [Levy]) -> Case {
+  Case {
     rules: Rules { cap_percent: 3, refund_years: 3 },
     appeal: Appeal {
       year: 2021,
@@ -12,13 +13,33 @@ fn statement_with(levies: [Levy]) -> Text {
       corrected_market_value: 300_000,
     },
     years: [TaxYear { year: 2021, market_value: 400_000, levies }],
-  }))
+  }
+}
+
+fn statement_with(levies: [Levy]) -> Text { statement(reports.rebuild(case_with(levies))) }
+
+// The lines under "To check", or none if the statement has no such heading.
+fn lines_to_check(case: Case) -> List<Text>? {
+  text = statement(reports.rebuild(case))
+  section = try text.cut_text("\nTo check\n").1
+  section.lines().map(line => "{line}")
 }
 
 test "a plain case has a short summary, and nothing to check" {
   text = statement_with([Levy { body: "City", mills: 10, paid: 4000 }])
   expect text.starts_with("The refund is $1,000.00.\nThe benefit hasn't run out")
   expect not text.contains("To check")
+}
+
+test "the summary has a line for a cent that's unpaid or too old, and none for the other" {
+  var case = case_with([Levy { body: "City", mills: 0.0001, paid: 0 }])
+  expect summary(reports.rebuild(case)).starts_with(
+    "The refund is $0.00.\nAnother $0.01 comes off tax that hasn't been paid.\nThe benefit"
+  )
+
+  case.appeal.claim_year = 2025
+  expect summary(reports.rebuild(case))
+    .starts_with("The refund is $0.00.\nAnother $0.01 is too old for a refund.\nThe benefit")
 }
 
 test "each way that a benefit can stand has its sentence" {
@@ -34,6 +55,43 @@ test "each way that a benefit can stand has its sentence" {
 test "a year that could be refunded but has no levies is pointed out" {
   expect statement_with([])
     .ends_with("To check\n2021: the taxable value is lower, but no levies were given.\n")
+}
+
+test "a year with no levies is left out once it's too old" {
+  var case = case_with([])
+  case.appeal.claim_year = 2024
+  expect lines_to_check(case) == ["2021: the taxable value is lower, but no levies were given."]
+
+  case.appeal.claim_year = 2025
+  expect lines_to_check(case) is none
+}
+
+test "a year with no levies is left out if it has no gap" {
+  var case = case_with([])
+  case.years.push(TaxYear { year: 2022, market_value: 450_000, sale: :resetting })
+  case.appeal.corrected_market_value = 399_999
+  expect lines_to_check(case) == ["2021: the taxable value is lower, but no levies were given."]
+
+  case.appeal.corrected_market_value = 400_000
+  expect lines_to_check(case) is none
+}
+
+test "each payment that's a cent off is pointed out, even in a year that's too old or has no gap" {
+  short = Levy { body: "City", mills: 10, paid: 3999.99 }
+  var case = case_with([
+    Levy { body: "School", mills: 10, paid: 4000.01 },
+    Levy { body: "County", mills: 10, paid: 4000 },
+    short,
+  ])
+  case.appeal.claim_year = 2025
+  case.years.push(TaxYear { year: 2022, market_value: 400_000 })
+  case.years.push(TaxYear { year: 2023, market_value: 400_000, sale: :resetting, levies: [short] })
+  expect lines_to_check(case) == [
+    "2021: School was paid $4,000.01, but its original tax works out to $4,000.00.",
+    "2021: City was paid $3,999.99, but its original tax works out to $4,000.00.",
+    "2022: the taxable value is lower, but no levies were given.",
+    "2023: City was paid $3,999.99, but its original tax works out to $4,000.00.",
+  ]
 }
 
 test "an overpayment is pointed out, and a name can't add a line of its own" {
