@@ -29,12 +29,22 @@ fn answer(input: [u8], as_json: Bool) -> Text {
 }
 
 fn main() -> u8 {
-  options = cli.read<Options>("refund") catch e { return cli.report(e) }
+  // If cli printed the help itself, losing it would end the program with 101.
+  options = cli.read<Options>("refund", prints_help: false) catch e {
+    if e.reason is :help { return print_output(e.help.map(line => "{line}\n").join("")) }
+    return cli.report(e)
+  }
+
   input = io.reader_or_stdin(options.file?.path()).read_all() catch e {
     return io.report(unreadable, "refund: {e}")
   }
 
   output = answer(input, options.as_json) catch e { return io.report(refused, "refund: {e}") }
+  print_output(output)
+}
+
+// Returns the exit code.
+fn print_output(output: Str) -> u8 {
   io.write_stdout(output) catch e {
     return io.report(output_lost, "refund: output was lost: {e}")
   }

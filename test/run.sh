@@ -48,5 +48,32 @@ expect_text err '"rules": is needed'
 expect_exit 2 "$PROGRAM" missing.json
 expect_text err 'no such file or folder'
 
+expect_exit 2 "$PROGRAM" --jsno
+expect_text err 'unknown option --jsno'
+
 expect_exit 0 "$PROGRAM" --help
 expect_text out usage
+
+# Standard output is open only for reading, so every write to it fails.
+without_output() { "$PROGRAM" "$@" 1< /dev/null; }
+
+# The reader leaves after one line, long before the end of the statement.
+with_output_cut_short() {
+  { status=0; "$PROGRAM" "$@" || status=$?; echo "$status" > status; } | head -n 1
+  return "$(cat status)"
+}
+
+# A short report fits in a buffer, where its loss would be easiest to miss.
+house=$(dirname "$0")/../examples/house.json
+expect_exit 3 without_output "$house"
+expect_text err 'refund: output was lost'
+
+expect_exit 3 without_output --json "$house"
+expect_text err 'refund: output was lost'
+
+expect_exit 3 with_output_cut_short long.json
+expect_text out 'The refund is $200,000.00.'
+expect_text err 'refund: output was lost'
+
+expect_exit 3 without_output --help
+expect_text err 'refund: output was lost'
