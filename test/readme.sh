@@ -1,0 +1,21 @@
+#!/bin/sh
+# Runs README.md's examples, and checks that they print what it says. It starts in an empty folder.
+set -eu
+
+project=$(dirname "$0")/..
+readme=$project/README.md
+
+# The library example goes in src/, as README.md says, in a copy of the project.
+mkdir src
+cp "$project/package.stet" .
+cp "$project"/src/*.stet src/
+awk '/^```/ { is_code = ($0 == "```stet"); next } is_code' "$readme" > src/example.stet
+sed -n 's/.*prints `\([^`]*\)`.*/\1/p' "$readme" > promised
+[ -s promised ] || { echo "README.md doesn't say what its library example prints"; exit 1; }
+stet run src/example.stet > printed
+diff promised printed
+
+# The quoted start of the statement is its first paragraph.
+sed -n '/^    The refund is/,/^$/s/^    //p' "$readme" > promised
+"$PROGRAM" "$project/examples/house.json" > statement
+sed '/^$/,$d' statement | diff promised -
