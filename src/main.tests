@@ -37,6 +37,33 @@ test "the example's report, as JSON" with scenarios {
   })
 }
 
+fn compact_report(input: Str) -> Text { answer(input, as_json: true).words().list().join("") }
+
+// Reading a report back as a Report wouldn't notice that a name had changed.
+test "a report's JSON names, for a case with the fields that the example lacks" {
+  case = `{"rules": {"cap_percent": 3, "refund_years": 3}, "appeal": {"year": 2021, `
+    + `"claim_year": 2021, "original_taxable_value": 4000, "corrected_market_value": 3000, `
+    + `"corrected_taxable_value": 2000}, "years": [{"year": 2021, "market_value": 5000, `
+    + `"sale": "exempt", "levies": [{"body": "City", "mills": 10, "exemption_percent": 12.5, `
+    + `"paid": 30}]}]}`
+  saving = `{"refund":12.50,"unpaid":5.00,"too_old":0.00}`
+  expected = `{"years":[{"year":2021,"market_value":3000,`
+    + `"taxable_value":{"original":4000,"corrected":2000},"is_refundable":true,`
+    + `"bills":[{"body":"City","original_tax":35.00,"corrected_tax":17.50,"paid":30.00,`
+    + `"saving":SAVING}],"total":SAVING}],"bodies":{"City":SAVING},"total":SAVING,`
+    + `"benefit":{"status":"continues","year":2021,"gap":2000}}`
+  expect compact_report(case) == expected.replace("SAVING", saving)
+}
+
+test "the JSON names of the other ways that a benefit can stand" {
+  expect compact_report(house.replace("340000", "400000"))
+    .ends_with(`"benefit":{"status":"never_began"}}`)
+  expect compact_report(house.replace("455000", "300000"))
+    .ends_with(`"benefit":{"status":"ends","year":2022,"cause":"market_value"}}`)
+  expect compact_report(house.replace("2.4", "-100"))
+    .ends_with(`"benefit":{"status":"ends","year":2024,"cause":"rounding"}}`)
+}
+
 test "a number that's out of range or too exact is refused, with its place" with scenarios {
   with_tool(() => {
     expect_refusal("455000", "-1", `"years[1].market_value": must be 0 to 1000000000000`)
