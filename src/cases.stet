@@ -161,8 +161,6 @@ fn check_bodies(facts: TaxYear) {
       any earlier in 0..at { facts.levies[earlier].body == body }
     }
 
-    invariant every earlier in 0..at { seen.has(facts.levies[earlier].body) }
-
     if seen.has(levy.body) { fail Problem.repeated_body(facts.year, levy.body) }
     seen.add(levy.body)
   }

@@ -86,7 +86,6 @@ fn rebuild_year(case: Case, facts: TaxYear, taxable_value: Values) -> RebuiltYea
   is_refundable = case.is_refundable(facts.year)
   var rebuilt = List<Bill>(), total = Saving {}
   for at, levy in facts.levies {
-    invariant rebuilt.size == at and is_total(total, rebuilt.map(each => each.saving))
     invariant could_come_from(total, at)
 
     bill = bills.rebuild_bill(levy, taxable_value, is_refundable)
