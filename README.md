@@ -86,17 +86,33 @@ These are proved of every report that `reports.rebuild` returns:
 - Taxable value never exceeds that year's market value, with the appeal or without it.
 - Each later value is exactly what the cap, the additions and the resets allow, in old years too.
 - From a resetting sale after the appeal's year, the appeal changes no value and saves nothing.
+- Each tax is exactly what that body's rate and exemptions give, once it's rounded.
 - A year that's too old refunds nothing. Any other refunds exactly the saving that was paid.
-- No value or tax goes up, and no refund is negative, or more than that body was paid.
-- Each year's refunds add up to its total, to the cent. Each body's refund is the sum of its
-  years', and the years and the bodies both add up to the grand total.
+- No value or tax goes up. No refund is negative, or more than that body was paid, or more than the
+  appeal saved.
+- The `refund`, `unpaid` and `too_old` totals add up to the cent. Each year's and each body's are the
+  sums of its own bills, and the years and the bodies both add up to the grand total.
+- The bodies listed are just those that have a levy, each once, in the order that they first appear.
 - The benefit is said to run out in the first year that the two values meet, and they never part
   again.
+- Its cause is a sale if one reset that year, or else the market value if the corrected value is at
+  it. Otherwise it's rounding, and prices did fall enough that year to shrink the gap below a dollar.
 
-It's also proved that `rebuild` never panics, and that it returns a report for every case that
-passes the checks in src/cases.stet and has up to 92,233 levies. Beyond that, a total may be too large.
+It's also proved that `rebuild` always ends, and never panics. It returns a report for every case
+that passes the checks in src/cases.stet and has up to 92,233 levies. It refuses every case that
+doesn't pass them, with a `cases.Problem` that's true of the case.
 
-These are only tested: the cause that's given for the benefit's end, each body's own `unpaid` and
-`too_old` totals, which message a refused case gets, reading and writing JSON, and the statement.
-The tests include a plain model on generated cases, and the built command on 9,999 years of 20
-bodies. The ranges of numbers are checked as they come in.
+The proofs start at the `Case` and stop at the `Report` or the `Problem`. These are only tested:
+
+- Reading a case from JSON, and writing a report as JSON.
+- The statement, including its summary and what "To check" lists and leaves out.
+- The wording of each refusal, and the command's exit codes.
+- That a case of more than 92,233 levies is refused when its total is too large.
+- The library example above, and the lines quoted from the statement.
+
+The tests also compare reports with a plain model, on generated cases with values up to a trillion
+dollars, fractional percents and decisions that set the taxable value, and run the built command on
+9,999 years of 20 bodies. Nothing has been compared with real tax bills.
+
+The ranges of numbers, and that a body's name isn't blank, are checked at run time. The command
+refuses JSON that breaks them, and a program that builds such a value for a `Case` panics.
