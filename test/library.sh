@@ -1,6 +1,7 @@
 #!/bin/sh
-# Adds the library to a program in a project of its own, as a user would, and calls it from there.
-# It starts in an empty folder.
+# Adds the library to a program in a project of its own, as a user would. From there it has to give
+# the whole report that the command does, and refusals that the program can tell apart. It starts in
+# an empty folder.
 set -eu
 
 project=$(dirname "$0")/..
@@ -11,14 +12,29 @@ stet add "$project" local/appeals
 cp "$project/examples/house.json" src/
 cat > src/main.stet <<'END'
 import json
-import local/appeals
+import local/appeals { Case, Problem, Report, TooLarge }
 
 const house: Str = embed "house.json"
 
+fn outcome(case: Case) -> Text {
+  report: Report = appeals.rebuild(case) catch e {
+    return match e {
+      Problem(:no_years) => "no years"
+      Problem(other) => "{other}"
+      TooLarge(_) => "too large"
+    }
+  }
+
+  json.pretty(json.encode(report))
+}
+
 fn main() {
-  Console.print("{appeals.rebuild(json.decode_strict<appeals.Case>(house)).total.refund}")
+  case = json.decode_strict<Case>(house)
+  Console.print(outcome(case))
+  Console.print(outcome(Case { ..case, years: [] }))
 }
 END
 
 stet run src/main.stet > printed
-echo 2092.35 | diff - printed
+grep -qF '"refund": 2092.35' printed
+{ "$PROGRAM" --json src/house.json; echo "no years"; } | diff - printed
