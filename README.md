@@ -22,17 +22,19 @@ output was lost.
 
 ## The library
 
-`reports.rebuild` takes a `Case` and returns a `Report`. It fails with a `cases.Problem` if the case
-skips a year or contradicts itself, and with `reports.TooLarge` if a total can't be counted. This
-program, placed in src/, prints `The county owes 515.00`.
+Add it to your own project with `stet add DIR local/appeals`, where DIR is this folder.
+[appeals.stet](appeals.stet) lists all that you can import.
+
+`appeals.rebuild` takes a `Case` and returns a `Report`. It fails with a `Problem` if the case skips
+a year or contradicts itself, and with `TooLarge` if a total can't be counted. This program
+prints `The county owes 515.00`.
 
 ```stet
-import ./cases { Appeal, Case, Levy, Rules, TaxYear }
-import ./reports
+import local/appeals { Appeal, Case, Levy, Rules, TaxYear }
 
 fn main() {
   county = Levy { body: "County", mills: 5, paid: 2060 }
-  report = reports.rebuild(Case {
+  report = appeals.rebuild(Case {
     rules: Rules { cap_percent: 3, refund_years: 3 },
     appeal: Appeal {
       year: 2021,
@@ -81,7 +83,8 @@ rounded to the nearest cent. The *saving* is the original tax less the corrected
 
 ## What's proved, and what's tested
 
-These are proved of every report that `reports.rebuild` returns:
+The claims are on `rebuild` in src/reports.stet, which both the command and `appeals.rebuild` call.
+These are proved of every report that it returns:
 
 - Taxable value never exceeds that year's market value, with the appeal or without it.
 - Each later value is exactly what the cap, the additions and the resets allow, in old years too.
@@ -100,7 +103,7 @@ These are proved of every report that `reports.rebuild` returns:
 
 It's also proved that `rebuild` always ends, and never panics. It returns a report for every case
 that passes the checks in src/cases.stet and has up to 92,233 levies. It refuses every case that
-doesn't pass them, with a `cases.Problem` that's true of the case.
+doesn't pass them, with a `Problem` that's true of the case.
 
 The proofs start at the `Case` and stop at the `Report` or the `Problem`. These are only tested:
 
@@ -108,6 +111,7 @@ The proofs start at the `Case` and stop at the `Report` or the `Problem`. These 
 - The statement, including its summary and what "To check" lists and leaves out.
 - The wording of each refusal, and the command's exit codes.
 - That a case of more than 92,233 levies is refused when its total is too large.
+- That a program in another project gets the same report as the command.
 - The library example above, and the lines quoted from the statement.
 
 The tests also compare reports with a plain model, on generated cases with values up to a trillion

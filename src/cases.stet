@@ -134,7 +134,7 @@ pub spec fn is_repeated(body: Text, levies: [Levy]) -> Bool {
 }
 
 // Fails with the first Problem that the case has.
-pub fn Case.check(self) {
+pub fn Case.check(self) fails Problem {
   claim succeeds == is_sound(self)
   claim if fails Problem(problem) { has_problem(self, problem) }
 

@@ -1,4 +1,4 @@
-// The library's entry point: `rebuild` takes a cases.Case, and returns what the appeal is worth.
+// Rebuilds a whole case: `rebuild` takes a cases.Case, and returns what the appeal is worth.
 part promises
 
 import json { Json }

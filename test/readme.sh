@@ -5,14 +5,14 @@ set -eu
 project=$(dirname "$0")/..
 readme=$project/README.md
 
-# The library example goes in src/, as README.md says, in a copy of the project.
-mkdir src
-cp "$project/package.stet" .
-cp "$project"/src/*.stet src/
-awk '/^```/ { is_code = ($0 == "```stet"); next } is_code' "$readme" > src/example.stet
+# The library example goes in a project of its own, as README.md says.
+stet new caller tool empty > /dev/null
+cd caller
+stet add "$project" local/appeals
+awk '/^```/ { is_code = ($0 == "```stet"); next } is_code' "$readme" > src/main.stet
 sed -n 's/.*prints `\([^`]*\)`.*/\1/p' "$readme" > promised
 [ -s promised ] || { echo "README.md doesn't say what its library example prints"; exit 1; }
-stet run src/example.stet > printed
+stet run src/main.stet > printed
 diff promised printed
 
 # The quoted start of the statement is its first paragraph.
