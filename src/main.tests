@@ -133,6 +133,28 @@ test "a case that contradicts itself is refused" with scenarios {
   })
 }
 
+const spelling_advice = "spell each body's name one way, and list it once in a year"
+
+test "a levy that's entered again with a stray space isn't refunded twice" with scenarios {
+  with_tool(() => {
+    expect_refusal(
+      `"paid": 2081.50}`,
+      `"paid": 2081.50}, {"body": "County ", "mills": 5.0234, "exemption": 50000, "paid": 2081.50}`,
+      `"County " in 2023 looks like "County": ` + spelling_advice,
+    )
+  })
+}
+
+test "a body's refund isn't split by a year that spells its name another way" with scenarios {
+  with_tool(() => {
+    expect_refusal(
+      `"County", "mills": 4.9734`,
+      `"COUNTY", "mills": 4.9734`,
+      `"COUNTY" in 2024 looks like "County": ` + spelling_advice,
+    )
+  })
+}
+
 test "an appeal that contradicts its year is refused, with the reason" with scenarios {
   with_tool(() => {
     expect_refusal(
