@@ -176,6 +176,26 @@ pub spec fn with_new_bodies(known: [Text], listed: [Bill]) -> [Text] {
   if earlier.has(last.body) { earlier } else { earlier + [last.body] }
 }
 
+// No year has two bills under names that a reader would take for one body.
+pub spec fn bills_no_body_twice(years: [RebuiltYear]) -> Bool {
+  every rebuilt in years {
+    every at in 0..rebuilt.bills.size {
+      every earlier in 0..at {
+        names.key_of(rebuilt.bills[earlier].body) != names.key_of(rebuilt.bills[at].body)
+      }
+    }
+  }
+}
+
+// Nor are there two totals under such names.
+pub spec fn splits_no_body(totals: Map<Text, Saving>) -> Bool {
+  every body, _ in totals {
+    every other, _ in totals {
+      if names.key_of(body) == names.key_of(other) { body == other }
+    }
+  }
+}
+
 // A levy saves a trillion dollars at most, and an Int holds the cents of this many trillions.
 pub const levies_that_always_fit = 92_233
 

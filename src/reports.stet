@@ -6,6 +6,7 @@ import ./amounts { Dollars, Year }
 import ./benefits { Benefit, Ending }
 import ./bills { Bill, Saving, is_bill_for, is_fair }
 import ./cases { Case, Problem, TaxYear, has_problem, is_sound }
+import ./names
 import ./values { Values, gap_of }
 
 pub data Report {
@@ -50,6 +51,8 @@ pub fn rebuild(case: Case) -> Report {
   claim if succeeds { adds_up(result) }
   claim if succeeds { lists_who_billed(result.bodies, result.years) }
   claim if succeeds { result.bodies.keys() == bodies_in_order(result.years) }
+  claim if succeeds { bills_no_body_twice(result.years) }
+  claim if succeeds { splits_no_body(result.bodies) }
 
   history = values.carry_forward(case)
   proof values.carried_history_is_safe(case, history)
