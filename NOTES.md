@@ -32,7 +32,8 @@ SPEC.md names no state's law, so each of these is a choice that the owner may wa
 - An appeal that raises a value is refused. One that changes no taxable value is worth nothing.
 - A claim dated before the appealed year is refused. Years after the claim can be refunded.
 - Years that are missing, repeated or out of order are refused, and so is a JSON name that's unknown.
-- A taxing body is known by its exact name. One that's listed twice in a year is refused.
+- A taxing body is known by its name. One that's listed twice in a year is refused. So is a case with
+  two names that differ only in capitals, spacing, invisible characters or how an accent was typed.
 - What's left after a percent exemption is rounded down to a dollar. Half a cent of tax rounds up.
 - An exemption can bring a tax to zero, but never below.
 - A payment goes to the corrected tax first, and isn't moved to another body or year.

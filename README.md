@@ -96,6 +96,8 @@ These are proved of every report that it returns:
 - The `refund`, `unpaid` and `too_old` totals add up to the cent. Each year's and each body's are the
   sums of its own bills, and the years and the bodies both add up to the grand total.
 - The bodies listed are just those that have a levy, each once, in the order that they first appear.
+- No body gets two bills in a year, or two totals, under names that are spelled alike. Which names
+  count as alike, such as "County" and "county ", is only tested.
 - The benefit is said to run out in the first year that the two values meet, and they never part
   again.
 - Its cause is a sale if one reset that year, or else the market value if the corrected value is at

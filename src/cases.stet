@@ -1,6 +1,7 @@
 // What the caller knows: the rules, the appeal and each year's facts.
 import json { Json }
 import ./amounts { Change, Dollars, Mills, Share, Tax, Year, YearCount }
+import ./names
 
 pub data Case {
   rules: Rules,
@@ -58,6 +59,7 @@ pub type Problem =
   | no_years
   | unexpected_year(expected: Int, found: Year)
   | repeated_body(year: Year, body: Text)
+  | respelled_body(year: Year, body: Text, other: Text)
   | claim_before_appeal
   | taxable_above_market
   | reset_below_market
@@ -71,6 +73,7 @@ pub Problem is Shown {
       :unexpected_year(expected, found) => "expected the year {expected}, but found {found}: list each year from the appeal's, in order"
       :repeated_body(year, body) =>
         "{body} is listed twice in {year}: give each of its levies a name of its own"
+      :respelled_body(year, body, other) => "{body} in {year} looks like {other}: spell each body's name one way, and list it once in a year"
       :claim_before_appeal => "the claim's year is before the year that was appealed"
       :taxable_above_market => "the original taxable value is above that year's market value"
       :reset_below_market =>
@@ -88,12 +91,33 @@ pub spec fn is_sound(case: Case) -> Bool {
     and every at in 0..case.years.size { case.years[at].year == case.appeal.year + at }
     and every facts in case.years { has_distinct_bodies(facts.levies) }
     and is_sound_appeal(case.appeal, case.years[0])
+    and spells_bodies_one_way(case.years)
 }
 
 pub spec fn has_distinct_bodies(levies: [Levy]) -> Bool {
   every at in 0..levies.size {
     every earlier in 0..at { levies[earlier].body != levies[at].body }
   }
+}
+
+pub spec fn spells_bodies_one_way(years: [TaxYear]) -> Bool {
+  every body: Text {
+    every other: Text {
+      if is_named(body, years) and is_named(other, years) { not are_respellings(body, other) }
+    }
+  }
+}
+
+pub spec fn are_respellings(body: Text, other: Text) -> Bool {
+  body != other and names.key_of(body) == names.key_of(other)
+}
+
+pub spec fn is_named(body: Text, years: [TaxYear]) -> Bool {
+  any facts in years { has_levy(body, facts.levies) }
+}
+
+pub spec fn has_levy(body: Text, levies: [Levy]) -> Bool {
+  any levy in levies { levy.body == body }
 }
 
 pub spec fn is_sound_appeal(appeal: Appeal, facts: TaxYear) -> Bool {
@@ -118,6 +142,7 @@ pub spec fn has_problem(case: Case, problem: Problem) -> Bool {
     :repeated_body(year, body) => any facts in case.years {
       facts.year == year and is_repeated(body, facts.levies)
     }
+    :respelled_body(year, body, other) => is_respelled(year, body, other, case.years)
     :claim_before_appeal => appeal.claim_year < appeal.year
     :taxable_above_market => appeal.original_taxable_value > first.market_value
     :reset_below_market =>
@@ -133,6 +158,12 @@ pub spec fn is_repeated(body: Text, levies: [Levy]) -> Bool {
   levies.count(levy => levy.body == body) >= 2
 }
 
+pub spec fn is_respelled(year: Year, body: Text, other: Text, years: [TaxYear]) -> Bool {
+  are_respellings(body, other)
+    and is_named(other, years)
+    and any facts in years { facts.year == year and has_levy(body, facts.levies) }
+}
+
 // Fails with the first Problem that the case has.
 pub fn Case.check(self) fails Problem {
   claim succeeds == is_sound(self)
@@ -145,6 +176,7 @@ pub fn Case.check(self) fails Problem {
     check_bodies(facts)
   }
 
+  check_spellings(@years)
   check_appeal(@appeal, first)
 }
 
@@ -163,6 +195,35 @@ fn check_bodies(facts: TaxYear) {
 
     if seen.has(levy.body) { fail Problem.repeated_body(facts.year, levy.body) }
     seen.add(levy.body)
+  }
+}
+
+// Everything else compares names exactly. So a second spelling would be refunded again in the same
+// year, and in another year would get a total of its own.
+fn check_spellings(years: [TaxYear]) {
+  claim succeeds == spells_bodies_one_way(years)
+  claim if fails Problem(problem) {
+    problem is :respelled_body(year, body, other) and is_respelled(year, body, other, years)
+  }
+
+  var spellings = Map<Text, Text>()
+  for at, facts in years {
+    invariant every key, body in spellings { key == names.key_of(body) and is_named(body, years) }
+    invariant every body: Text {
+      if is_named(body, years[..at]) { spellings.get(names.key_of(body)) == body }
+    }
+
+    for position, levy in facts.levies {
+      invariant every key, body in spellings { key == names.key_of(body) and is_named(body, years) }
+      invariant every body: Text {
+        if is_named(body, years[..at]) or has_levy(body, facts.levies[..position]) {
+          spellings.get(names.key_of(body)) == body
+        }
+      }
+
+      first = spellings.get_or_insert(names.key_of(levy.body), levy.body)
+      if first != levy.body { fail Problem.respelled_body(facts.year, levy.body, first) }
+    }
   }
 }
 

@@ -64,6 +64,18 @@ test "a taxing body is listed once in a year" {
   expect case.check() fails :repeated_body(2022, "City")
 }
 
+test "a taxing body's name is spelled one way, in every year" {
+  var case = case_of(appeal, [2021, 2022, 2023])
+  case.years[0].levies = ["Cañon", "Canon"].map(body => Levy { body, mills: 1, paid: 0 })
+  case.years[2].levies = case.years[0].levies
+  case.check()
+
+  at = each(0..3)
+  body: BodyName = each("cañon", "Can\u{303}on", "Cañon\u{a0}", "Ca\u{200e}ñon")
+  case.years[at].levies.push(Levy { body, mills: 1, paid: 0 })
+  expect case.check() fails :respelled_body(2021 + at, body, "Cañon")
+}
+
 test "a refund isn't claimed before the year that it's for" {
   check_with(Appeal { ..appeal, claim_year: 2021 })
   expect check_with(Appeal { ..appeal, claim_year: 2020 }) fails :claim_before_appeal

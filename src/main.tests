@@ -140,7 +140,7 @@ test "a levy that's entered again with a stray space isn't refunded twice" with 
     expect_refusal(
       `"paid": 2081.50}`,
       `"paid": 2081.50}, {"body": "County ", "mills": 5.0234, "exemption": 50000, "paid": 2081.50}`,
-      `"County " in 2023 looks like "County": ` + spelling_advice,
+      `"County " in 2023 looks like County: ` + spelling_advice,
     )
   })
 }
@@ -150,7 +150,7 @@ test "a body's refund isn't split by a year that spells its name another way" wi
     expect_refusal(
       `"County", "mills": 4.9734`,
       `"COUNTY", "mills": 4.9734`,
-      `"COUNTY" in 2024 looks like "County": ` + spelling_advice,
+      `"COUNTY" in 2024 looks like County: ` + spelling_advice,
     )
   })
 }

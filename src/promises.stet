@@ -196,6 +196,18 @@ pub spec fn splits_no_body(totals: Map<Text, Saving>) -> Bool {
   }
 }
 
+// This carries the check on a case's names over to its report.
+proof fn only_levies_are_billed(case: Case, history: [Values], years: [RebuiltYear]) {
+  require years.size == history.size == case.years.size
+  require every at in 0..years.size { is_year_for(case, case.years[at], history[at], years[at]) }
+
+  claim every body: Text {
+    if any rebuilt in years { has_bill_from(body, rebuilt.bills) } {
+      cases.is_named(body, case.years)
+    }
+  }
+}
+
 // A levy saves a trillion dollars at most, and an Int holds the cents of this many trillions.
 pub const levies_that_always_fit = 92_233
 

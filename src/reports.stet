@@ -73,6 +73,7 @@ pub fn rebuild(case: Case) -> Report {
 
   prove years.map(each => each.taxable_value) == history
   bodies = totals_by_body(years)
+  proof only_levies_are_billed(case, history, years)
   Report { years, bodies, total, benefit: benefits.find_benefit(case.years, history) }
 }
 
