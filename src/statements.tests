@@ -99,3 +99,14 @@ test "an overpayment is pointed out, and a name can't add a line of its own" {
     "To check\n2021: A\u{fffd}B was paid $4,100.00, but its original tax works out to $4,000.00.\n"
   )
 }
+
+test "a case that stops before the claim's year doesn't pass for complete" {
+  var case = case_with([Levy { body: "City", mills: 10, paid: 4000 }])
+  case.appeal.claim_year = 2026
+  expect lines_to_check(case) == [
+    "2023: the benefit may have lasted, but this year wasn't given.",
+    "2024: the benefit may have lasted, but this year wasn't given.",
+    "2025: the benefit may have lasted, but this year wasn't given.",
+    "2026: the benefit may have lasted, but this year wasn't given.",
+  ]
+}
