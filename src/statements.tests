@@ -110,3 +110,44 @@ test "a case that stops before the claim's year doesn't pass for complete" {
     "2026: the benefit may have lasted, but this year wasn't given.",
   ]
 }
+
+type Few = Int where 0 <= it <= 8
+
+data Omissions {
+  years_to_claim: Few,
+  refund_years: Few,
+  years_kept: Few,  // after the appeal's
+  sold_after: Few?,
+  without_levies: List<Few>,
+}
+
+test "To check names just the years whose refunds are lost to what a case leaves out" (
+  drawn: Omissions,
+) {
+  // With a cap of 0, every bill is paid as rebuilt, and so isn't pointed out itself.
+  var whole = case_with([Levy { body: "City", mills: 10, paid: 4000 }])
+  whole.rules = Rules { cap_percent: 0, refund_years: drawn.refund_years }
+  whole.appeal.claim_year = 2021 + drawn.years_to_claim
+  for later in 1..=max(drawn.years_to_claim, drawn.years_kept) {
+    whole.years.push(TaxYear { ..whole.years[0], year: 2021 + later })
+  }
+
+  var given = copy whole
+  if drawn.sold_after is some(at) and at <= drawn.years_kept {
+    whole.years[at].sale = :resetting
+    given.years[at].sale = :resetting
+  }
+
+  given.years.truncate(1 + drawn.years_kept)
+  for at, edit facts in given.years {
+    if drawn.without_levies.has(at) { facts.levies.clear() }
+  }
+
+  found = refunded_years(given)
+  lost = refunded_years(whole).filter(year => not found.has(year))
+  expect (lines_to_check(given) else []).map(line => line.cut(':').0.to_int() else 0) == lost
+}
+
+fn refunded_years(case: Case) -> List<Int> {
+  reports.rebuild(case).years.filter(each => each.total.refund > 0).map(each => Int(each.year))
+}
