@@ -13,6 +13,8 @@ SPEC.md names no state's law, so each of these is a choice that the owner may wa
   since it would otherwise give a "refund" even after a sale.
 - **How old is too old?** Here it's counted in whole tax years before the year of the claim, and not
   from the day of each payment.
+- **Should a case that stops before the claim's year be refused?** Here it isn't, since the latest
+  bills may not be out yet. The statement points out the missing years, but a `Report` doesn't.
 - **Interest, penalties and demolitions** aren't in SPEC.md, and aren't worked out.
 
 ## Rules that must always hold
@@ -31,7 +33,7 @@ SPEC.md names no state's law, so each of these is a choice that the owner may wa
   that was appealed. The case is refused unless that year's taxable value was its market value.
 - An appeal that raises a value is refused. One that changes no taxable value is worth nothing.
 - A claim dated before the appealed year is refused. Years after the claim can be refunded.
-- Years that are missing, repeated or out of order are refused, and so is a JSON name that's unknown.
+- Years that are skipped, repeated or out of order are refused, and so is a JSON name that's unknown.
 - A taxing body is known by its name. One that's listed twice in a year is refused. So is a case with
   two names that differ only in capitals, spacing, invisible characters or how an accent was typed.
 - What's left after a percent exemption is rounded down to a dollar. Half a cent of tax rounds up.
@@ -43,4 +45,5 @@ SPEC.md names no state's law, so each of these is a choice that the owner may wa
 - If several causes could end the benefit in one year, a resetting sale is named first, then the
   market value, and then rounding.
 - The statement's "To check" lists each payment that isn't the rebuilt original tax, and each
-  refundable year that has a gap but no levies.
+  refundable year that has a gap but no levies. If the case stops while there's still a gap, it also
+  lists each refundable year from there to the claim's.

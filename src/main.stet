@@ -24,8 +24,9 @@ const output_lost: u8 = 3
 
 // A misspelled name is refused, since a skipped "sale" or "exemption" would change the refund.
 fn answer(input: [u8], as_json: Bool) -> Text {
-  report = reports.rebuild(json.decode_strict<Case>(input))
-  if as_json { json.pretty(json.encode(report)) + "\n" } else { statements.statement(report) }
+  case = json.decode_strict<Case>(input)
+  report = reports.rebuild(case)
+  if as_json { json.pretty(json.encode(report)) + "\n" } else { statements.statement(case, report) }
 }
 
 fn main() -> u8 {

@@ -4,9 +4,10 @@ import unicode
 import ./amounts { Usd }
 import ./benefits { Benefit }
 import ./bills { Saving }
+import ./cases { Case }
 import ./reports { RebuiltYear, Report }
 
-pub fn statement(report: Report) -> Text {
+pub fn statement(case: Case, report: Report) -> Text {
   var sections: List<Text> = [
     summary(report),
     "Taxable value\n{value_table(report.years)}",
@@ -15,6 +16,7 @@ pub fn statement(report: Report) -> Text {
   ]
 
   doubts = report.years.flat_map(rebuilt => things_to_check(rebuilt))
+    + years_left_out(case, report.benefit)
   if not doubts.is_empty() { sections.push("To check\n{doubts.join("")}") }
   sections.join("\n")
 }
@@ -96,6 +98,20 @@ fn things_to_check(rebuilt: RebuiltYear) -> List<Text> {
     "{rebuilt.year}: {printf.replace_control_chars(bill.body)} was paid ${money(bill.paid)}, "
       + "but its original tax works out to ${money(bill.original_tax)}.\n"
   })
+}
+
+// Returns a line for each year that the claim covers, if the case stops short of it while there's
+// still a benefit.
+fn years_left_out(case: Case, benefit: Benefit) -> List<Text> {
+  :continues(last) = benefit else return []
+  var lines = List<Text>()
+  for year in last.year + 1..=case.appeal.claim_year {
+    if case.is_refundable(year) {
+      lines.push("{year}: the benefit may have lasted, but this year wasn't given.\n")
+    }
+  }
+
+  lines
 }
 
 fn saving_cells(saving: Saving) -> List<Text> {

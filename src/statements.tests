@@ -16,11 +16,13 @@ fn case_with(levies: [Levy]) -> Case {
   }
 }
 
-fn statement_with(levies: [Levy]) -> Text { statement(reports.rebuild(case_with(levies))) }
+fn statement_of(case: Case) -> Text { statement(case, reports.rebuild(case)) }
+
+fn statement_with(levies: [Levy]) -> Text { statement_of(case_with(levies)) }
 
 // The lines under "To check", or none if the statement has no such heading.
 fn lines_to_check(case: Case) -> List<Text>? {
-  text = statement(reports.rebuild(case))
+  text = statement_of(case)
   section = try text.cut_text("\nTo check\n").1
   section.lines().map(line => "{line}")
 }
@@ -59,6 +61,7 @@ test "a year that could be refunded but has no levies is pointed out" {
 
 test "a year with no levies is left out once it's too old" {
   var case = case_with([])
+  case.years.push(TaxYear { year: 2022, market_value: 450_000, sale: :resetting })
   case.appeal.claim_year = 2024
   expect lines_to_check(case) == ["2021: the taxable value is lower, but no levies were given."]
 
