@@ -41,6 +41,11 @@ expect_text out 'in 9999 the taxable value is still $100,000 lower.'
 expect_exit 0 "$PROGRAM" --json < long.json
 expect_text out '"refund": 200000.00'
 
+# One levy's name has 2,000 digits. If every row were padded to it, there'd be 400 MB of them.
+sed "4s/\"b1\"/\"$(printf '%02000d' 0)\"/" long.json > wide.json
+size=$("$PROGRAM" wide.json | wc -c)
+[ "$size" -lt 50000000 ] || { echo "one long name made a statement of $size bytes"; exit 1; }
+
 echo '{}' > empty.json
 expect_exit 1 "$PROGRAM" empty.json
 expect_text err '"rules": is needed'
