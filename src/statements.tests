@@ -154,3 +154,25 @@ test "To check names just the years whose refunds are lost to what a case leaves
 fn refunded_years(case: Case) -> List<Int> {
   reports.rebuild(case).years.filter(each => each.total.refund > 0).map(each => Int(each.year))
 }
+
+type NameSize = Int where 0 <= it <= 5000
+
+test "a statement grows in step with its case, and has all of each name" (
+  name_sizes: List<NameSize>,
+  later_years: u8,
+) {
+  var case = case_with(List.filled_by(name_sizes.size, at => Levy {
+    body: "{at}{"Z".repeat(name_sizes[at])}",
+    mills: 10,
+    paid: 4000,
+  }))
+
+  for later in 1..=Int(later_years) {
+    case.years.push(TaxYear { year: 2021 + later, market_value: 400_000 })
+  }
+
+  // Each name is in two tables, and each year or levy takes a few lines of bounded width.
+  text = statement_of(case)
+  expect text.count("Z") == 2 * name_sizes.sum()
+  expect text.size <= 1000 + 3 * name_sizes.sum() + 400 * (case.years.size + name_sizes.size)
+}
