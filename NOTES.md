@@ -44,6 +44,7 @@ SPEC.md names no state's law, so each of these is a choice that the owner may wa
   whose exemptions leave no tax to save.
 - If several causes could end the benefit in one year, a resetting sale is named first, then the
   market value, and then rounding.
+- In the statement's tables, a name of over 80 characters runs on to further rows.
 - The statement's "To check" lists each payment that isn't the rebuilt original tax, and each
   refundable year that has a gap but no levies. If the case stops while there's still a gap, it also
   lists each refundable year from there to the claim's.

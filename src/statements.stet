@@ -69,10 +69,8 @@ fn year_table(years: [RebuiltYear]) -> Text {
   for rebuilt in years {
     year = "{rebuilt.year}"
     for bill in rebuilt.bills {
-      rows.push(
-        [year, bill.body, money(bill.original_tax), money(bill.corrected_tax), money(bill.paid)]
-          + saving_cells(bill.saving)
-      )
+      taxes: List<Text> = [money(bill.original_tax), money(bill.corrected_tax), money(bill.paid)]
+      rows.append(body_rows([year], bill.body, taxes + saving_cells(bill.saving)))
     }
 
     rows.push([year, "Total", "", "", ""] + saving_cells(rebuilt.total))
@@ -83,9 +81,26 @@ fn year_table(years: [RebuiltYear]) -> Text {
 
 fn body_table(report: Report) -> Text {
   var rows: List<List<Text>> = [["Body", "Refund", "Unpaid", "Too old"]]
-  for body, total in report.bodies { rows.push([body] + saving_cells(total)) }
+  for body, total in report.bodies { rows.append(body_rows([], body, saving_cells(total))) }
   rows.push(["Total"] + saving_cells(report.total))
   aligned(rows, label_columns: 1)
+}
+
+// Every row is padded to its table's widest, so one long name mustn't make a wide row.
+const name_chars_per_row = 80
+
+// Returns a body's row, and then any rows that it takes to finish a long name. No name is empty.
+fn body_rows(before: [Text], name: Str, after: [Text]) -> List<List<Text>> {
+  var rows = List<List<Text>>()
+  for characters in name.char_list().chunks(name_chars_per_row) {
+    var piece = ""
+    for character in characters { piece.push_char(character) }
+    rows.push(
+      if rows.is_empty() { before + [piece] + after } else { before.map(_ => "") + [piece] }
+    )
+  }
+
+  rows
 }
 
 // Returns a line for each sign that the case is incomplete, or was entered wrongly.

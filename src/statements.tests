@@ -155,6 +155,15 @@ fn refunded_years(case: Case) -> List<Int> {
   reports.rebuild(case).years.filter(each => each.total.refund > 0).map(each => Int(each.year))
 }
 
+test "a name of over 80 characters runs on to another row" {
+  start = "é".repeat(80)
+  text = statement_with([Levy { body: "{start}end", mills: 10, paid: 4000 }])
+  expect text.contains(
+    "\n2021  {start}      4,000.00       3,000.00  4,000.00  1,000.00    0.00     0.00\n      end\n"
+  )
+  expect text.contains("\n{start}  1,000.00    0.00     0.00\nend\nTotal ")
+}
+
 type NameSize = Int where 0 <= it <= 5000
 
 test "a statement grows in step with its case, and has all of each name" (
