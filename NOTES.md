@@ -15,6 +15,15 @@ SPEC.md names no state's law, so each of these is a choice that the owner may wa
   from the day of each payment.
 - **Should a case that stops before the claim's year be refused?** Here it isn't, since the latest
   bills may not be out yet. The statement points out the missing years, but a `Report` doesn't.
+- **Can a decision undo a reset in the appeal's own year?** Here it can: `corrected_taxable_value`
+  may be below the corrected market value in that year, and then carries forward. SPEC.md's "never
+  carries past a sale" could instead mean that such a case is refused.
+- **Should additions above the year's market value be refused?** Here they're held to the market
+  value, which suits a building that cost more than it's worth. But a stray zero then ends the
+  benefit early, with no warning.
+- **Should an odd list of levies be pointed out?** Here it isn't. A body that's left out of one year
+  refunds nothing for it, and a bill's "Total" line that's entered as a levy is refunded like any
+  other. "County" and "Cook County" are two bodies.
 - **Interest, penalties and demolitions** aren't in SPEC.md, and aren't worked out.
 
 ## Rules that must always hold

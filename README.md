@@ -86,9 +86,11 @@ rounded to the nearest cent. The *saving* is the original tax less the corrected
 The claims are on `rebuild` in src/reports.stet, which both the command and `appeals.rebuild` call.
 These are proved of every report that it returns:
 
-- Taxable value never exceeds that year's market value, with the appeal or without it.
+- Taxable value never exceeds that year's market value, with the appeal or without it. In the appeal's
+  year the report gives the corrected market value, so the original taxable value may be above that.
 - Each later value is exactly what the cap, the additions and the resets allow, in old years too.
-- From a resetting sale after the appeal's year, the appeal changes no value and saves nothing.
+- From a resetting sale after the appeal's year, the appeal changes no value and saves nothing. One
+  in the appeal's own year doesn't stop the correction.
 - Each tax is exactly what that body's rate and exemptions give, once it's rounded.
 - A year that's too old refunds nothing. Any other refunds exactly the saving that was paid.
 - No value or tax goes up. No refund is negative, or more than that body was paid, or more than the
@@ -112,7 +114,7 @@ The proofs start at the `Case` and stop at the `Report` or the `Problem`. These 
 - Reading a case from JSON, and writing a report as JSON.
 - The statement, including its summary and what "To check" lists and leaves out.
 - The wording of each refusal, and the command's exit codes.
-- That a case of more than 92,233 levies is refused when its total is too large.
+- That a case of more than 92,233 levies gets its report, unless a total is too large.
 - That a program in another project gets the same report as the command.
 - The library example above, and the lines quoted from the statement.
 
