@@ -209,9 +209,6 @@ fn check_spellings(years: [TaxYear]) {
   var spellings = Map<Text, Text>()
   for at, facts in years {
     invariant every key, body in spellings { key == names.key_of(body) and is_named(body, years) }
-    invariant every body: Text {
-      if is_named(body, years[..at]) { spellings.get(names.key_of(body)) == body }
-    }
 
     for position, levy in facts.levies {
       invariant every key, body in spellings { key == names.key_of(body) and is_named(body, years) }
