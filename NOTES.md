@@ -1,30 +1,12 @@
 # Notes
 
 ## Open questions
-SPEC.md names no state's law, so each of these is a choice that the owner may want to change.
-
-- **Does a fall in the market lower the base for good?** Here it does: each year's cap starts from
-  last year's taxable value, as in Michigan and Florida. California's temporary reductions, which
-  can spring back faster than the cap, aren't covered.
-- **Does the appeal correct later market values?** Here it doesn't. It corrects one year, and later
-  market values stand as given.
-- **What if the amount paid isn't the rebuilt bill?** Here only the appeal's saving is refunded, and
-  only so far as it was paid. A payment above the rebuilt bill is pointed out, but not refunded,
-  since it would otherwise give a "refund" even after a sale.
-- **How old is too old?** Here it's counted in whole tax years before the year of the claim, and not
-  from the day of each payment.
-- **Should a case that stops before the claim's year be refused?** Here it isn't, since the latest
-  bills may not be out yet. The statement points out the missing years, but a `Report` doesn't.
-- **Can a decision undo a reset in the appeal's own year?** Here it can: `corrected_taxable_value`
-  may be below the corrected market value in that year, and then carries forward. SPEC.md's "never
-  carries past a sale" could instead mean that such a case is refused.
 - **Should additions above the year's market value be refused?** Here they're held to the market
   value, which suits a building that cost more than it's worth. But a stray zero then ends the
   benefit early, with no warning.
 - **Should an odd list of levies be pointed out?** Here it isn't. A body that's left out of one year
   refunds nothing for it, and a bill's "Total" line that's entered as a levy is refunded like any
   other. "County" and "Cook County" are two bodies.
-- **Interest, penalties and demolitions** aren't in SPEC.md, and aren't worked out.
 
 ## Rules that must always hold
 1. My taxable value is never above that year's market value.
@@ -36,10 +18,19 @@ SPEC.md names no state's law, so each of these is a choice that the owner may wa
 7. No taxing body refunds more than I paid it, or more than the appeal saved me.
 
 ## Other rules
+- A fall in the market lowers the base for good: each year's cap starts from last year's taxable
+  value. A temporary reduction that springs back faster than the cap isn't covered.
+- The appeal corrects one year. Later market values stand as given.
+- Only the appeal's saving is refunded, and only so far as it was paid. A payment above the rebuilt
+  bill is pointed out, but not refunded.
+- The time for a refund is counted in whole tax years before the claim's, not from each payment.
+- A case may stop before the claim's year, since the latest bills may not be out yet.
+- Interest, penalties and demolitions aren't worked out.
 - The appeal year's original taxable value is taken as given, so that year's `additions` and
   `inflation_percent` change nothing. An overvalued addition is corrected by `corrected_taxable_value`.
 - A resetting sale in the appeal's own year doesn't stop the correction, since it's the reset value
   that was appealed. The case is refused unless that year's taxable value was its market value.
+  The decision may set `corrected_taxable_value` in such a year too, and that carries forward.
 - An appeal that raises a value is refused. One that changes no taxable value is worth nothing.
 - A claim dated before the appealed year is refused. Years after the claim can be refunded.
 - Years that are skipped, repeated or out of order are refused, and so is a JSON name that's unknown.
