@@ -64,6 +64,21 @@ test "the JSON names of the other ways that a benefit can stand" {
     .ends_with(`"benefit":{"status":"ends","year":2024,"cause":"rounding"}}`)
 }
 
+// The example, as if it had been cut off after its first year.
+fn house_until_2021() -> Text {
+  var case = json.decode<Case>(house)
+  case.years.truncate(1)
+  json.encode(case)
+}
+
+test "the JSON of a case that stops early doesn't pass for complete" {
+  expect compact_report(house_until_2021()).ends_with(
+    `"gap":60000},"to_check":[{"kind":"year_not_given","year":2023},`
+      + `{"kind":"year_not_given","year":2024},{"kind":"year_not_given","year":2025},`
+      + `{"kind":"year_not_given","year":2026}]}`
+  )
+}
+
 test "a number that's out of range or too exact is refused, with its place" with scenarios {
   with_tool(() => {
     expect_refusal("455000", "-1", `"years[1].market_value": must be 0 to 1000000000000`)
