@@ -1,10 +1,12 @@
 // Compares whole reports with a plain model, which is written from SPEC.md and NOTES.md and calls
 // none of the library's functions.
+import json
 import ./benefits { Benefit, Cause, Ending, Standing }
 import ./cases { Appeal, Case, Levy, Rules, Sale, TaxYear }
 import ./amounts { Mills, Percent, Usd }
 import ./bills
 import ./reports
+import ./statements
 import ./values
 
 type Small = Int where 0 <= it <= 300
@@ -209,4 +211,67 @@ fn expect_model_report(case: Case) {
 
 test "a report matches the model" (drawn: Drawn) {
   for property in Property.all { expect_model_report(case_of(drawn, property)) }
+}
+
+// One thing to check, as the JSON has it and as the statement words it.
+data Pointed { entry: Text, line: Text }
+
+fn pointed(kind: Str, year: Int, fields: Str, words: Str) -> Pointed {
+  Pointed { entry: "\{\"kind\":\"{kind}\",\"year\":{year}{fields}\}", line: "{year}: {words}.\n" }
+}
+
+fn model_gap(case: Case, at: Int) -> Int {
+  model_value(case, case.appeal.original_taxable_value, at)
+    - model_value(case, model_start(case.appeal), at)
+}
+
+fn is_in_time(case: Case, year: Int) -> Bool {
+  case.appeal.claim_year - year <= case.rules.refund_years
+}
+
+fn could_refund(case: Case, at: Int) -> Bool {
+  is_in_time(case, case.years[at].year) and model_gap(case, at) > 0
+}
+
+fn model_to_check(case: Case) -> List<Pointed> {
+  var found = List<Pointed>()
+  for at, facts in case.years {
+    for levy in facts.levies {
+      billed =
+        Usd.units(model_cents(model_value(case, case.appeal.original_taxable_value, at), levy))
+      if levy.paid == billed { continue }
+      words = "{levy.body} was paid ${levy.paid.text().with_commas()}, "
+        + "but its original tax works out to ${billed.text().with_commas()}"
+      found.push(pointed("payment_differs", facts.year, ",\"body\":\"{levy.body}\"", words))
+    }
+
+    if could_refund(case, at) and facts.levies.is_empty() {
+      words = "the taxable value is lower, but no levies were given"
+      found.push(pointed("no_levies", facts.year, "", words))
+    }
+  }
+
+  for year in case.appeal.year + case.years.size..=case.appeal.claim_year {
+    if is_in_time(case, year) and model_gap(case, case.years.size - 1) > 0 {
+      words = "the benefit may have lasted, but this year wasn't given"
+      found.push(pointed("year_not_given", year, "", words))
+    }
+  }
+
+  found
+}
+
+fn expect_model_to_check(case: Case) {
+  expected = model_to_check(case)
+  report = reports.rebuild(case)
+  lines = statements.statement(case, report).cut_text("\nTo check\n").1 else ""
+  expect lines == expected.map(each => each.line).join("")
+
+  written = json.encode(report)
+  expect written.cut_text(`,"to_check":`).1 == "[{expected.map(each => each.entry).join(",")}]\}"
+  expect json.decode_strict<reports.Report>(written) == report
+}
+
+test "the statement, the JSON and the library point out just what the model does" (drawn: Drawn) {
+  for property in Property.all { expect_model_to_check(case_of(drawn, property)) }
 }
