@@ -16,6 +16,7 @@
 5. Each year's refunds add up to the cent, and so do the totals by year and by taxing body.
 6. Winning never costs me: no value or tax goes up, and no refund is negative.
 7. No taxing body refunds more than I paid it, or more than the appeal saved me.
+8. The statement, the JSON and the library point out the same things, and each is true of my case.
 
 ## Other rules
 - A fall in the market lowers the base for good: each year's cap starts from last year's taxable
@@ -45,6 +46,5 @@
 - If several causes could end the benefit in one year, a resetting sale is named first, then the
   market value, and then rounding.
 - In the statement's tables, a name of over 80 characters runs on to further rows.
-- The statement's "To check" lists each payment that isn't the rebuilt original tax, and each
-  refundable year that has a gap but no levies. If the case stops while there's still a gap, it also
-  lists each refundable year from there to the claim's.
+- A payment that isn't the rebuilt original tax is pointed out even in a year that's too old, or has
+  no gap.

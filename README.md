@@ -81,6 +81,19 @@ rounded to the nearest cent. The *saving* is the original tax less the corrected
 `refund` so far as it was paid, and otherwise `unpaid`, or else it's all `too_old`.
 [NOTES.md](NOTES.md) has the finer points, and the choices that a given state's law may differ on.
 
+## To check
+
+Read these before you file the refund, since each may mean that it's wrong. The statement ends with
+them. The `Report` and its JSON have the same ones, in the same order, in their last field,
+`to_check`, which is empty if there are none. In JSON each has a `kind`, a `year` and any fields
+shown here. They go by year.
+
+| `kind` | Fields | Meaning |
+|-|-|-|
+| `payment_differs` | `body` | A payment isn't the rebuilt original tax |
+| `no_levies` | | A refundable year has a gap in taxable value, but no levies |
+| `year_not_given` | | The case stops, with a gap still open, short of a refundable year up to the claim's |
+
 ## What's proved, and what's tested
 
 The claims are on `rebuild` in src/reports.stet, which both the command and `appeals.rebuild` call.
@@ -112,7 +125,8 @@ doesn't pass them, with a `Problem` that's true of the case.
 The proofs start at the `Case` and stop at the `Report` or the `Problem`. These are only tested:
 
 - Reading a case from JSON, and writing a report as JSON.
-- The statement, including its summary and what "To check" lists and leaves out.
+- The statement, including its summary.
+- What "To check" lists and leaves out, and that it's the same in the statement and the JSON.
 - The wording of each refusal, and the command's exit codes.
 - That a case of more than 92,233 levies gets its report, unless a total is too large.
 - That a program in another project gets the same report as the command.

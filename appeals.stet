@@ -7,6 +7,7 @@ import ./src/amounts
 import ./src/benefits
 import ./src/bills
 import ./src/cases
+import ./src/doubts
 import ./src/reports
 import ./src/values
 
@@ -32,6 +33,9 @@ pub type Benefit = benefits.Benefit
 pub type Ending = benefits.Ending
 pub type Cause = benefits.Cause
 pub type Standing = benefits.Standing
+pub type Doubt = doubts.Doubt
+pub type Payment = doubts.Payment
+pub type WholeYear = doubts.WholeYear
 
 // Why there may be no report.
 pub type Problem = cases.Problem

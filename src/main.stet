@@ -24,9 +24,8 @@ const output_lost: u8 = 3
 
 // A misspelled name is refused, since a skipped "sale" or "exemption" would change the refund.
 fn answer(input: [u8], as_json: Bool) -> Text {
-  case = json.decode_strict<Case>(input)
-  report = reports.rebuild(case)
-  if as_json { json.pretty(json.encode(report)) + "\n" } else { statements.statement(case, report) }
+  report = reports.rebuild(json.decode_strict<Case>(input))
+  if as_json { json.pretty(json.encode(report)) + "\n" } else { statements.statement(report) }
 }
 
 fn main() -> u8 {

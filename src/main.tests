@@ -32,7 +32,8 @@ test "the example's report, as JSON" with scenarios {
       .join("")
       .ends_with(
         `"total":{"refund":2092.35,"unpaid":276.62,"too_old":1503.99},`
-          + `"benefit":{"status":"ends","year":2026,"cause":"sale"}}`
+          + `"benefit":{"status":"ends","year":2026,"cause":"sale"},`
+          + `"to_check":[{"kind":"payment_differs","year":2025,"body":"School"}]}`
       )
   })
 }
@@ -51,17 +52,18 @@ test "a report's JSON names, for a case with the fields that the example lacks" 
     + `"taxable_value":{"original":4000,"corrected":2000},"is_refundable":true,`
     + `"bills":[{"body":"City","original_tax":35.00,"corrected_tax":17.50,"paid":30.00,`
     + `"saving":SAVING}],"total":SAVING}],"bodies":{"City":SAVING},"total":SAVING,`
-    + `"benefit":{"status":"continues","year":2021,"gap":2000}}`
+    + `"benefit":{"status":"continues","year":2021,"gap":2000},`
+    + `"to_check":[{"kind":"payment_differs","year":2021,"body":"City"}]}`
   expect compact_report(case) == expected.replace("SAVING", saving)
 }
 
 test "the JSON names of the other ways that a benefit can stand" {
   expect compact_report(house.replace("340000", "400000"))
-    .ends_with(`"benefit":{"status":"never_began"}}`)
+    .contains(`"benefit":{"status":"never_began"},"to_check":[`)
   expect compact_report(house.replace("455000", "300000"))
-    .ends_with(`"benefit":{"status":"ends","year":2022,"cause":"market_value"}}`)
+    .contains(`"benefit":{"status":"ends","year":2022,"cause":"market_value"},"to_check":[`)
   expect compact_report(house.replace("2.4", "-100"))
-    .ends_with(`"benefit":{"status":"ends","year":2024,"cause":"rounding"}}`)
+    .contains(`"benefit":{"status":"ends","year":2024,"cause":"rounding"},"to_check":[`)
 }
 
 // The example, as if it had been cut off after its first year.

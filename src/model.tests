@@ -264,7 +264,7 @@ fn model_to_check(case: Case) -> List<Pointed> {
 fn expect_model_to_check(case: Case) {
   expected = model_to_check(case)
   report = reports.rebuild(case)
-  lines = statements.statement(case, report).cut_text("\nTo check\n").1 else ""
+  lines = statements.statement(report).cut_text("\nTo check\n").1 else ""
   expect lines == expected.map(each => each.line).join("")
 
   written = json.encode(report)

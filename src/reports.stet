@@ -6,6 +6,7 @@ import ./amounts { Dollars, Year }
 import ./benefits { Benefit, Ending }
 import ./bills { Bill, Saving, is_bill_for, is_fair }
 import ./cases { Case, Problem, TaxYear, has_problem, is_sound }
+import ./doubts { Doubt }
 import ./names
 import ./values { Values, gap_of }
 
@@ -14,6 +15,7 @@ pub data Report {
   bodies: Map<Text, Saving>,  // each taxing body's total, in the order that they first appear
   total: Saving,
   benefit: Benefit,
+  to_check: List<Doubt>,  // until these are looked into, the refund may be wrong
 }
 
 pub Report is Json
@@ -74,7 +76,9 @@ pub fn rebuild(case: Case) -> Report {
   prove years.map(each => each.taxable_value) == history
   bodies = totals_by_body(years)
   proof only_levies_are_billed(case, history, years)
-  Report { years, bodies, total, benefit: benefits.find_benefit(case.years, history) }
+  benefit = benefits.find_benefit(case.years, history)
+  to_check = doubts.find_doubts(case, years)
+  Report { years, bodies, total, benefit, to_check }
 }
 
 fn rebuild_year(case: Case, facts: TaxYear, taxable_value: Values) -> RebuiltYear {

@@ -1,13 +1,13 @@
 // Writes a report as plain text, for the owner to read.
 import printf
 import unicode
-import ./amounts { Usd }
+import ./amounts { Usd, Year }
 import ./benefits { Benefit }
-import ./bills { Saving }
-import ./cases { Case }
+import ./bills { Bill, Saving }
+import ./doubts { Payment }
 import ./reports { RebuiltYear, Report }
 
-pub fn statement(case: Case, report: Report) -> Text {
+pub fn statement(report: Report) -> Text {
   var sections: List<Text> = [
     summary(report),
     "Taxable value\n{value_table(report.years)}",
@@ -15,9 +15,7 @@ pub fn statement(case: Case, report: Report) -> Text {
     "Refunds by taxing body\n{body_table(report)}",
   ]
 
-  doubts = report.years.flat_map(rebuilt => things_to_check(rebuilt))
-    + years_left_out(case, report.benefit)
-  if not doubts.is_empty() { sections.push("To check\n{doubts.join("")}") }
+  if not report.to_check.is_empty() { sections.push("To check\n{doubt_lines(report)}") }
   sections.join("\n")
 }
 
@@ -103,30 +101,40 @@ fn body_rows(before: [Text], name: Str, after: [Text]) -> List<List<Text>> {
   rows
 }
 
-// Returns a line for each sign that the case is incomplete, or was entered wrongly.
-fn things_to_check(rebuilt: RebuiltYear) -> List<Text> {
-  if rebuilt.bills.is_empty() and rebuilt.is_refundable and rebuilt.taxable_value.gap() > 0 {
-    return ["{rebuilt.year}: the taxable value is lower, but no levies were given.\n"]
+fn doubt_lines(report: Report) -> Text {
+  bills_by_payment = mispaid_bills(report.years)
+  var text = ""
+  for doubt in report.to_check {
+    text.add(match doubt {
+      :payment_differs(payment) => payment_line(
+        payment.year,
+        bills_by_payment.get(payment) else panic("a payment that's pointed out has a bill"),
+      )
+      :no_levies(each) => "{each.year}: the taxable value is lower, but no levies were given.\n"
+      :year_not_given(each) =>
+        "{each.year}: the benefit may have lasted, but this year wasn't given.\n"
+    })
   }
 
-  rebuilt.bills.filter(bill => not bill.was_paid_as_rebuilt()).map(bill => {
-    "{rebuilt.year}: {printf.replace_control_chars(bill.body)} was paid ${money(bill.paid)}, "
-      + "but its original tax works out to ${money(bill.original_tax)}.\n"
-  })
+  text
 }
 
-// Returns a line for each year that the claim covers, if the case stops short of it while there's
-// still a benefit.
-fn years_left_out(case: Case, benefit: Benefit) -> List<Text> {
-  :continues(last) = benefit else return []
-  var lines = List<Text>()
-  for year in last.year + 1..=case.appeal.claim_year {
-    if case.is_refundable(year) {
-      lines.push("{year}: the benefit may have lasted, but this year wasn't given.\n")
+// A year may have too many bills to search them for each payment.
+fn mispaid_bills(years: [RebuiltYear]) -> Map<Payment, Bill> {
+  var found = Map<Payment, Bill>()
+  for rebuilt in years {
+    for bill in rebuilt.bills {
+      if bill.was_paid_as_rebuilt() { continue }
+      found[Payment { year: rebuilt.year, body: bill.body }] = bill
     }
   }
 
-  lines
+  found
+}
+
+fn payment_line(year: Year, bill: Bill) -> Text {
+  "{year}: {printf.replace_control_chars(bill.body)} was paid ${money(bill.paid)}, "
+    + "but its original tax works out to ${money(bill.original_tax)}.\n"
 }
 
 fn saving_cells(saving: Saving) -> List<Text> {

@@ -16,7 +16,7 @@ fn case_with(levies: [Levy]) -> Case {
   }
 }
 
-fn statement_of(case: Case) -> Text { statement(case, reports.rebuild(case)) }
+fn statement_of(case: Case) -> Text { statement(reports.rebuild(case)) }
 
 fn statement_with(levies: [Levy]) -> Text { statement_of(case_with(levies)) }
 

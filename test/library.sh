@@ -12,7 +12,7 @@ stet add "$project" local/appeals
 cp "$project/examples/house.json" src/
 cat > src/main.stet <<'END'
 import json
-import local/appeals { Case, Problem, Report, TooLarge }
+import local/appeals { Case, Doubt, Payment, Problem, Report, TooLarge }
 
 const house: Str = embed "house.json"
 
@@ -32,6 +32,9 @@ fn main() {
   case = json.decode_strict<Case>(house)
   Console.print(outcome(case))
   Console.print(outcome(Case { ..case, years: [] }))
+
+  short: Doubt = :payment_differs(Payment { year: 2025, body: "School" })
+  if appeals.rebuild(case).to_check != [short] { panic("the short payment isn't pointed out") }
 }
 END
 
