@@ -81,6 +81,16 @@ test "the JSON of a case that stops early doesn't pass for complete" {
   )
 }
 
+test "a levy that's forgotten doesn't lower the refund in silence" {
+  var case = json.decode<Case>(house)
+  case.years[3].levies.retain(levy => levy.body != "School")
+  text = answer(json.encode(case), as_json: false)
+  expect text.starts_with("The refund is $1,626.30.")
+  expect text.cut_text("\nTo check\n").1
+    == "2024: no levy was given for School.\n"
+      + "2025: School was paid $3,000.00, but its original tax works out to $3,276.62.\n"
+}
+
 test "a number that's out of range or too exact is refused, with its place" with scenarios {
   with_tool(() => {
     expect_refusal("455000", "-1", `"years[1].market_value": must be 0 to 1000000000000`)
