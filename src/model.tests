@@ -233,7 +233,23 @@ fn could_refund(case: Case, at: Int) -> Bool {
   is_in_time(case, case.years[at].year) and model_gap(case, at) > 0
 }
 
+// The positions of the years that a body is missing from.
+fn years_missing(case: Case, body: Str) -> List<Int> {
+  var missed = List<Int>()
+  for at, facts in case.years {
+    if facts.levies.is_empty() or facts.levies.any(levy => levy.body == body) { continue }
+    if could_refund(case, at) { missed.push(at) }
+  }
+
+  missed
+}
+
 fn model_to_check(case: Case) -> List<Pointed> {
+  var bodies = List<Text>()
+  for facts in case.years {
+    for levy in facts.levies { bodies.push_unique(levy.body) }
+  }
+
   var found = List<Pointed>()
   for at, facts in case.years {
     for levy in facts.levies {
@@ -248,6 +264,21 @@ fn model_to_check(case: Case) -> List<Pointed> {
     if could_refund(case, at) and facts.levies.is_empty() {
       words = "the taxable value is lower, but no levies were given"
       found.push(pointed("no_levies", facts.year, "", words))
+    }
+
+    for body in bodies {
+      missed = years_missing(case, body)
+      if missed.first() != at { continue }
+      later = missed.size - 1
+      words = "no levy was given for {body}"
+        + if later == 0 {
+          ""
+        } else {
+          ", nor in {later} later year{if later == 1 { "" } else { "s" }}"
+        }
+
+      fields = ",\"body\":\"{body}\",\"later_years\":{later}"
+      found.push(pointed("missing_body", facts.year, fields, words))
     }
   }
 

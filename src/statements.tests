@@ -155,6 +155,65 @@ fn refunded_years(case: Case) -> List<Int> {
   reports.rebuild(case).years.filter(each => each.total.refund > 0).map(each => Int(each.year))
 }
 
+type BodyNumber = Int where 0 <= it <= 3
+
+data Forgotten {
+  refund_years: Few,
+  sold_after: Few?,
+  given: [List<BodyNumber>; 6],  // the bodies whose levies were entered in each year, in order
+}
+
+test "To check accounts for each refund that's lost to a levy that's left out" (drawn: Forgotten) {
+  // With a cap of 0, every bill is paid as rebuilt, and so isn't pointed out itself.
+  var given = case_with([]), bodies = List<BodyNumber>()
+  given.rules = Rules { cap_percent: 0, refund_years: drawn.refund_years }
+  given.appeal.claim_year = 2026
+  given.years.clear()
+  for at, numbers in drawn.given {
+    var facts = TaxYear { year: 2021 + at, market_value: 400_000 }
+    if drawn.sold_after == at { facts.sale = :resetting }
+    for number in numbers {
+      facts.levies.push_unique(numbered_levy(number))
+      bodies.push_unique(number)
+    }
+
+    given.years.push(facts)
+  }
+
+  // A year with no levies at all has a line of its own, which the test above covers.
+  var whole = copy given
+  for edit facts in whole.years {
+    if not facts.levies.is_empty() { facts.levies = bodies.map(number => numbered_levy(number)) }
+  }
+
+  var expected = List<Text>()
+  for body in bodies.map(number => numbered_levy(number).body) {
+    found = years_refunded_by(body, given)
+    lost = years_refunded_by(body, whole).filter(year => not found.has(year))
+    first = lost.first() else continue
+    ending = match lost.size {
+      1 => ""
+      2 => ", nor in 1 later year"
+      else => ", nor in {lost.size - 1} later years"
+    }
+
+    expected.push("{first}: no levy was given for {body}{ending}.")
+  }
+
+  expect (lines_to_check(given) else []).filter(line => not line.ends_with("no levies were given."))
+    == expected.sorted_by(line => line.cut(':').0)
+}
+
+fn numbered_levy(number: BodyNumber) -> Levy {
+  Levy { body: "Body {number}", mills: 10, paid: 4000 }
+}
+
+fn years_refunded_by(body: Str, case: Case) -> List<Int> {
+  reports.rebuild(case).years
+    .filter(each => each.bills.any(bill => bill.body == body and bill.saving.refund > 0))
+    .map(each => Int(each.year))
+}
+
 test "a name of over 80 characters runs on to another row" {
   start = "é".repeat(80)
   text = statement_with([Levy { body: "{start}end", mills: 10, paid: 4000 }])
