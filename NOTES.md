@@ -4,9 +4,8 @@
 - **Should additions above the year's market value be refused?** Here they're held to the market
   value, which suits a building that cost more than it's worth. But a stray zero then ends the
   benefit early, with no warning.
-- **Should an odd list of levies be pointed out?** Here it isn't. A body that's left out of one year
-  refunds nothing for it, and a bill's "Total" line that's entered as a levy is refunded like any
-  other. "County" and "Cook County" are two bodies.
+- **Should a "Total" be refused?** Here a bill's "Total" line that's entered as a levy is refunded
+  like any other.
 
 ## Rules that must always hold
 1. My taxable value is never above that year's market value.
@@ -37,6 +36,7 @@
 - Years that are skipped, repeated or out of order are refused, and so is a JSON name that's unknown.
 - A taxing body is known by its name. One that's listed twice in a year is refused. So is a case with
   two names that differ only in capitals, spacing, invisible characters or how an accent was typed.
+  "County" and "Cook County" are two bodies.
 - What's left after a percent exemption is rounded down to a dollar. Half a cent of tax rounds up.
 - An exemption can bring a tax to zero, but never below.
 - A payment goes to the corrected tax first, and isn't moved to another body or year.
@@ -48,3 +48,4 @@
 - In the statement's tables, a name of over 80 characters runs on to further rows.
 - A payment that isn't the rebuilt original tax is pointed out even in a year that's too old, or has
   no gap.
+- A year with no levies at all is pointed out by itself, and isn't counted against any missing body.

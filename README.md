@@ -86,13 +86,19 @@ rounded to the nearest cent. The *saving* is the original tax less the corrected
 Read these before you file the refund, since each may mean that it's wrong. The statement ends with
 them. The `Report` and its JSON have the same ones, in the same order, in their last field,
 `to_check`, which is empty if there are none. In JSON each has a `kind`, a `year` and any fields
-shown here. They go by year.
+shown here. They go by year. Within a year the payments come first, and then the missing bodies, in
+the order that they first appear in the case.
 
 | `kind` | Fields | Meaning |
 |-|-|-|
 | `payment_differs` | `body` | A payment isn't the rebuilt original tax |
 | `no_levies` | | A refundable year has a gap in taxable value, but no levies |
 | `year_not_given` | | The case stops, with a gap still open, short of a refundable year up to the claim's |
+| `missing_body` | `body`, `later_years` | A body has a levy somewhere in the case, but not in a refundable year that has a gap and other levies |
+
+A missing body is pointed out once, at the first year that it's missing from, and `later_years`
+counts the others. If a body charged nothing in a year, give it a levy of 0 mills, which counts as
+given. A body that's left out of every year can't be noticed.
 
 ## What's proved, and what's tested
 

@@ -36,6 +36,7 @@ pub type Standing = benefits.Standing
 pub type Doubt = doubts.Doubt
 pub type Payment = doubts.Payment
 pub type WholeYear = doubts.WholeYear
+pub type MissingBody = doubts.MissingBody
 
 // Why there may be no report.
 pub type Problem = cases.Problem

@@ -77,7 +77,7 @@ pub fn rebuild(case: Case) -> Report {
   bodies = totals_by_body(years)
   proof only_levies_are_billed(case, history, years)
   benefit = benefits.find_benefit(case.years, history)
-  to_check = doubts.find_doubts(case, years)
+  to_check = doubts.find_doubts(case, years, bodies.keys())
   Report { years, bodies, total, benefit, to_check }
 }
 

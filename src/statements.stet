@@ -4,7 +4,7 @@ import unicode
 import ./amounts { Usd, Year }
 import ./benefits { Benefit }
 import ./bills { Bill, Saving }
-import ./doubts { Payment }
+import ./doubts { MissingBody, Payment }
 import ./reports { RebuiltYear, Report }
 
 pub fn statement(report: Report) -> Text {
@@ -113,6 +113,7 @@ fn doubt_lines(report: Report) -> Text {
       :no_levies(each) => "{each.year}: the taxable value is lower, but no levies were given.\n"
       :year_not_given(each) =>
         "{each.year}: the benefit may have lasted, but this year wasn't given.\n"
+      :missing_body(missing) => missing_body_line(missing)
     })
   }
 
@@ -135,6 +136,15 @@ fn mispaid_bills(years: [RebuiltYear]) -> Map<Payment, Bill> {
 fn payment_line(year: Year, bill: Bill) -> Text {
   "{year}: {printf.replace_control_chars(bill.body)} was paid ${money(bill.paid)}, "
     + "but its original tax works out to ${money(bill.original_tax)}.\n"
+}
+
+fn missing_body_line(missing: MissingBody) -> Text {
+  start = "{missing.year}: no levy was given for {printf.replace_control_chars(missing.body)}"
+  match missing.later_years {
+    0 => "{start}.\n"
+    1 => "{start}, nor in 1 later year.\n"
+    else => "{start}, nor in {missing.later_years} later years.\n"
+  }
 }
 
 fn saving_cells(saving: Saving) -> List<Text> {

@@ -103,6 +103,14 @@ test "an overpayment is pointed out, and a name can't add a line of its own" {
   )
 }
 
+test "a missing body's name can't add a line of its own" {
+  var case = case_with([Levy { body: "A\nB", mills: 10, paid: 4000 }])
+  city = Levy { body: "City", mills: 10, paid: 4120 }
+  case.years.push(TaxYear { year: 2022, market_value: 450_000, levies: [city] })
+  expect lines_to_check(case)
+    == ["2021: no levy was given for City.", "2022: no levy was given for A\u{fffd}B."]
+}
+
 test "a case that stops before the claim's year doesn't pass for complete" {
   var case = case_with([Levy { body: "City", mills: 10, paid: 4000 }])
   case.appeal.claim_year = 2026

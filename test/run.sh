@@ -46,6 +46,13 @@ sed "4s/\"b1\"/\"$(printf '%02000d' 0)\"/" long.json > wide.json
 size=$("$PROGRAM" wide.json | wc -c)
 [ "$size" -lt 50000000 ] || { echo "one long name made a statement of $size bytes"; exit 1; }
 
+# Each levy is from a body of its own, so 199,980 bodies are each missing from 9,998 years.
+awk '{ gsub(/"body": "b/, "&" NR "-"); sub(/"refund_years": 9/, "&999"); print }' long.json > sparse.json
+expect_exit 0 "$PROGRAM" sparse.json
+expect_text out '2: no levy was given for b4-1, nor in 9997 later years.'
+count=$(grep -c 'no levy was given' out)
+[ "$count" = 199980 ] || { echo "expected 199980 missing bodies, but got $count"; exit 1; }
+
 echo '{}' > empty.json
 expect_exit 1 "$PROGRAM" empty.json
 expect_text err '"rules": is needed'

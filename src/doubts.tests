@@ -1,0 +1,81 @@
+import ./amounts { Tax }
+import ./cases { Appeal, Levy, Rules, TaxYear }
+
+fn school(paid: Tax) -> Levy { Levy { body: "School", mills: 10, paid } }
+fn county(paid: Tax) -> Levy { Levy { body: "County", mills: 5, paid } }
+fn fire(paid: Tax) -> Levy { Levy { body: "Fire", mills: 1, paid } }
+
+// An appeal from $400,000 down to $300,000, with the levies of its year and each later one.
+fn case_of(year: Year, claim_year: Year, levies: [List<Levy>]) -> Case {
+  Case {
+    rules: Rules { cap_percent: 3, refund_years: 3 },
+    appeal: Appeal {
+      year,
+      claim_year,
+      original_taxable_value: 400_000,
+      corrected_market_value: 300_000,
+    },
+    years: List.filled_by(levies.size, at => TaxYear {
+      year: year + at,
+      market_value: 470_000,
+      levies: levies[at],
+    }),
+  }
+}
+
+fn to_check(case: Case) -> List<Doubt> { reports.rebuild(case).to_check }
+
+fn missing(year: Year, body: Str, later_years: Int) -> Doubt {
+  :missing_body(MissingBody { year, body, later_years })
+}
+
+test "every kind in one case, where old years and years with no levies miss no body" {
+  case = case_of(2021, 2026, [
+    [school(4000), county(2000)],
+    [county(2060)],
+    [county(2000)],
+    [],
+    [fire(450.20)],
+  ])
+  expect to_check(case) == [
+    :payment_differs(Payment { year: 2023, body: "County" }),
+    missing(2023, "School", later_years: 1),
+    missing(2023, "Fire", later_years: 0),
+    :no_levies(WholeYear { year: 2024 }),
+    missing(2025, "County", later_years: 0),
+    :year_not_given(WholeYear { year: 2026 }),
+  ]
+}
+
+test "a body can be missing before its first levy, and again after it" {
+  case = case_of(2023, 2026, [
+    [school(4000), county(2000)],
+    [county(2000)],
+    [fire(424.36)],
+    [county(2185.45), school(4370.90)],
+  ])
+  expect to_check(case) == [
+    missing(2023, "Fire", later_years: 2),
+    :payment_differs(Payment { year: 2024, body: "County" }),
+    missing(2024, "School", later_years: 1),
+    missing(2025, "County", later_years: 0),
+  ]
+}
+
+test "a levy of 0 mills counts as given, and a year with no gap misses no body" {
+  var case = case_of(2021, 2025, [
+    [county(2000)],
+    [county(2060), Levy { body: "School", mills: 0, paid: 0 }],
+    [school(4700)],
+  ])
+  case.years[2].sale = :resetting
+  expect to_check(case) == []
+
+  _ = case.years[1].levies.pop()
+  expect to_check(case) == [missing(2022, "School", later_years: 0)]
+}
+
+test "a year after the claim's can miss a body" {
+  expect to_check(case_of(2021, 2021, [[county(2000), fire(400)], [county(2060)]]))
+    == [missing(2022, "Fire", later_years: 0)]
+}
