@@ -123,6 +123,8 @@ These are proved of every report that it returns:
   again.
 - Its cause is a sale if one reset that year, or else the market value if the corrected value is at
   it. Otherwise it's rounding, and prices did fall enough that year to shrink the gap below a dollar.
+- Each entry in `to_check` is true of the case, with a missing body's first year and count, and
+  nothing that fits the table above is left out.
 
 It's also proved that `rebuild` always ends, and never panics. It returns a report for every case
 that passes the checks in src/cases.stet and has up to 92,233 levies. It refuses every case that
@@ -131,8 +133,8 @@ doesn't pass them, with a `Problem` that's true of the case.
 The proofs start at the `Case` and stop at the `Report` or the `Problem`. These are only tested:
 
 - Reading a case from JSON, and writing a report as JSON.
-- The statement, including its summary.
-- What "To check" lists and leaves out, and that it's the same in the statement and the JSON.
+- The statement, including its summary, and that its "To check" matches `to_check`.
+- The order of `to_check`, and that no entry is in it twice.
 - The wording of each refusal, and the command's exit codes.
 - That a case of more than 92,233 levies gets its report, unless a total is too large.
 - That a program in another project gets the same report as the command.

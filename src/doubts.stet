@@ -3,7 +3,8 @@
 import json { Json }
 import ./amounts { Year }
 import ./cases { Case }
-import ./reports { RebuiltYear }
+import ./reports { RebuiltYear, has_bill_from }
+import ./values { gap_of }
 
 // One entry under "To check".
 pub type Doubt =
@@ -28,19 +29,75 @@ pub fn Doubt.year(self) -> Year {
   }
 }
 
+// Says what it takes for each kind to be true of a case and its rebuilt years.
+pub spec fn is_true_of(doubt: Doubt, case: Case, years: [RebuiltYear]) -> Bool {
+  match doubt {
+    :payment_differs(_) | :no_levies(_) => any rebuilt in years { is_about_bills(doubt, rebuilt) }
+    :year_not_given(whole) => years.last() is some(last) and is_not_given(whole.year, case, last)
+    :missing_body(missing) => any rebuilt in years { has_bill_from(missing.body, rebuilt.bills) }
+      and is_missing_as_said(missing, years.filter(rebuilt => expects_every_body(rebuilt)))
+  }
+}
+
+pub spec fn is_about_bills(doubt: Doubt, rebuilt: RebuiltYear) -> Bool {
+  match doubt {
+    :payment_differs(payment) => payment.year == rebuilt.year
+      and any bill in rebuilt.bills { bill.body == payment.body and bill.paid != bill.original_tax }
+    :no_levies(whole) => whole.year == rebuilt.year
+      and rebuilt.is_refundable
+      and gap_of(rebuilt.taxable_value) > 0
+      and rebuilt.bills.size == 0
+    :year_not_given(_) | :missing_body(_) => false
+  }
+}
+
+pub spec fn is_not_given(year: Int, case: Case, last: RebuiltYear) -> Bool {
+  gap_of(last.taxable_value) != 0
+    and year > last.year
+    and 0 <= case.appeal.claim_year - year <= case.rules.refund_years
+}
+
+pub spec fn expects_every_body(rebuilt: RebuiltYear) -> Bool {
+  rebuilt.is_refundable and gap_of(rebuilt.taxable_value) > 0 and rebuilt.bills.size > 0
+}
+
+pub spec fn is_missing_as_said(missing: MissingBody, expected: [RebuiltYear]) -> Bool {
+  missing.later_years + 1 == expected.count(each => not has_bill_from(missing.body, each.bills))
+    and any at in 0..expected.size {
+      expected[at].year == missing.year
+        and not has_bill_from(missing.body, expected[at].bills)
+        and every earlier in 0..at { has_bill_from(missing.body, expected[earlier].bills) }
+    }
+}
+
+pub spec fn has_distinct_bills(rebuilt: RebuiltYear) -> Bool {
+  every at in 0..rebuilt.bills.size {
+    every earlier in 0..at { rebuilt.bills[earlier].body != rebuilt.bills[at].body }
+  }
+}
+
 // Returns them by year. In each, the payments come first, and then the missing bodies in the order
 // of `bodies`, which is every one that has a levy in the case.
 pub fn find_doubts(case: Case, years: [RebuiltYear], bodies: [Text]) -> List<Doubt> {
   require not years.is_empty()
+  proved require every rebuilt in years { has_distinct_bills(rebuilt) }
+  proved require every body: Text {
+    bodies.has(body) == any rebuilt in years { has_bill_from(body, rebuilt.bills) }
+  }
+
+  claim every doubt: Doubt { result.has(doubt) == is_true_of(doubt, case, years) }
 
   var found = years.flat_map(rebuilt => doubts_about_bills(rebuilt))
-  found.append(missing_bodies(years, bodies))
+  expected = years.filter(rebuilt => could_refund(rebuilt) and not rebuilt.bills.is_empty())
+  found.append(missing_bodies(expected, bodies))
   found.append(years_not_given(case, years[years.size - 1]))
   found.sort_by(doubt => doubt.year())  // The sort is stable.
   found
 }
 
 fn doubts_about_bills(rebuilt: RebuiltYear) -> List<Doubt> {
+  claim every doubt: Doubt { result.has(doubt) == is_about_bills(doubt, rebuilt) }
+
   year = rebuilt.year
   if rebuilt.bills.is_empty() and could_refund(rebuilt) { return [:no_levies(WholeYear { year })] }
 
@@ -58,11 +115,26 @@ fn could_refund(rebuilt: RebuiltYear) -> Bool {
 data Presence { total: Int = 0, unbroken: Int = 0 }
 
 // Looking for each body in each year would take far too long on a large case, so this counts.
-fn missing_bodies(years: [RebuiltYear], bodies: [Text]) -> List<Doubt> {
-  expected = years.filter(rebuilt => could_refund(rebuilt) and not rebuilt.bills.is_empty())
+fn missing_bodies(expected: [RebuiltYear], bodies: [Text]) -> List<Doubt> {
+  proved require every rebuilt in expected { has_distinct_bills(rebuilt) }
+
+  claim every doubt: Doubt {
+    result.has(doubt)
+      == (doubt is :missing_body(missing)
+        and bodies.has(missing.body)
+        and is_missing_as_said(missing, expected))
+  }
+
   presences = count_presences(expected)
   var found = List<Doubt>()
-  for body in bodies {
+  for at, body in bodies {
+    invariant every doubt: Doubt {
+      found.has(doubt)
+        == (doubt is :missing_body(missing)
+          and bodies[..at].has(missing.body)
+          and is_missing_as_said(missing, expected))
+    }
+
     presence = presences.get(body) else Presence {}
     first = expected.get(presence.unbroken) else continue
     later_years = expected.size - presence.total - 1
@@ -72,11 +144,30 @@ fn missing_bodies(years: [RebuiltYear], bodies: [Text]) -> List<Doubt> {
   found
 }
 
-// A body has at most one bill in a year.
+spec fn is_presence(presence: Presence, body: Text, years: [RebuiltYear]) -> Bool {
+  years.size - presence.total == years.count(each => not has_bill_from(body, each.bills))
+    and 0 <= presence.unbroken <= years.size
+    and every at in 0..presence.unbroken { has_bill_from(body, years[at].bills) }
+    and (presence.unbroken == years.size or not has_bill_from(body, years[presence.unbroken].bills))
+}
+
 fn count_presences(years: [RebuiltYear]) -> Map<Text, Presence> {
+  proved require every rebuilt in years { has_distinct_bills(rebuilt) }
+
+  claim every body: Text { is_presence(result.get(body) else Presence {}, body, years) }
+
   var presences = Map<Text, Presence>()
   for at, rebuilt in years {
-    for bill in rebuilt.bills {
+    invariant every body: Text {
+      is_presence(presences.get(body) else Presence {}, body, years[..at])
+    }
+
+    for position, bill in rebuilt.bills {
+      invariant every body: Text {
+        done = if has_bill_from(body, rebuilt.bills[..position]) { at + 1 } else { at }
+        is_presence(presences.get(body) else Presence {}, body, years[..done])
+      }
+
       edit presence = presences.get_or_insert(bill.body, Presence {})
       presence.total += 1
       if presence.unbroken == at { presence.unbroken += 1 }
@@ -87,10 +178,21 @@ fn count_presences(years: [RebuiltYear]) -> Map<Text, Presence> {
 }
 
 fn years_not_given(case: Case, last: RebuiltYear) -> List<Doubt> {
+  claim every doubt: Doubt {
+    result.has(doubt) == (doubt is :year_not_given(whole) and is_not_given(whole.year, case, last))
+  }
+
   if last.taxable_value.gap() == 0 { return [] }
 
   var found = List<Doubt>()
   for year in last.year + 1..case.appeal.claim_year + 1 {
+    invariant every doubt: Doubt {
+      found.has(doubt)
+        == (doubt is :year_not_given(whole)
+          and whole.year < year
+          and is_not_given(whole.year, case, last))
+    }
+
     if case.is_refundable(year) { found.push(:year_not_given(WholeYear { year })) }
   }
 

@@ -208,6 +208,13 @@ proof fn only_levies_are_billed(case: Case, history: [Values], years: [RebuiltYe
   }
 }
 
+// Each thing to check is true of the case, and none that's true is left out.
+pub spec fn points_out_just_what_is_true(case: Case, report: Report) -> Bool {
+  every doubt: Doubt {
+    report.to_check.has(doubt) == doubts.is_true_of(doubt, case, report.years)
+  }
+}
+
 // A levy saves a trillion dollars at most, and an Int holds the cents of this many trillions.
 pub const levies_that_always_fit = 92_233
 

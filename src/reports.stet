@@ -55,6 +55,7 @@ pub fn rebuild(case: Case) -> Report {
   claim if succeeds { result.bodies.keys() == bodies_in_order(result.years) }
   claim if succeeds { bills_no_body_twice(result.years) }
   claim if succeeds { splits_no_body(result.bodies) }
+  claim if succeeds { points_out_just_what_is_true(case, result) }
 
   history = values.carry_forward(case)
   proof values.carried_history_is_safe(case, history)
