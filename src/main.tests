@@ -182,6 +182,16 @@ test "a body's refund isn't split by a year that spells its name another way" wi
   })
 }
 
+test "additions with stray zeros don't wipe out the refund" with scenarios {
+  with_tool(() => {
+    expect_refusal(
+      `"additions": 40000`,
+      `"additions": 4000000`,
+      "the additions in 2023 are above that year's market value: give the value added, not the cost",
+    )
+  })
+}
+
 test "an appeal that contradicts its year is refused, with the reason" with scenarios {
   with_tool(() => {
     expect_refusal(
