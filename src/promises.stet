@@ -40,6 +40,20 @@ pub spec fn stays_under_market(case: Case, years: [RebuiltYear]) -> Bool {
   }
 }
 
+// The market value is that of the whole property, so no value that's given for it or for a part of
+// it, in the same year, can be higher.
+pub spec fn rests_on_possible_values(case: Case) -> Bool {
+  appeal = case.appeal
+  every facts in case.years {
+    facts.additions <= facts.market_value
+      and if facts.year == appeal.year {
+        appeal.original_taxable_value <= facts.market_value
+          and appeal.corrected_market_value <= facts.market_value
+          and (appeal.corrected_taxable_value else 0) <= appeal.corrected_market_value
+      }
+  }
+}
+
 // From a reset on, the appeal changes no value and saves nothing, whatever was paid. A reset in the
 // appeal's own year doesn't count, since it's the reset value that was appealed.
 pub spec fn stops_at_resets(case: Case, years: [RebuiltYear]) -> Bool {

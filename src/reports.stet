@@ -45,6 +45,7 @@ pub fn rebuild(case: Case) -> Report {
   claim if is_sound(case) and levy_count(case.years) <= levies_that_always_fit { succeeds }
   claim if succeeds { is_sound(case) and follows_the_rules(case, result) }
   claim if succeeds { stays_under_market(case, result.years) }
+  claim if succeeds { rests_on_possible_values(case) }
   claim if succeeds { stops_at_resets(case, result.years) }
   claim if succeeds { refunds_no_old_year(case, result.years) }
   claim if succeeds { harms_nobody(result.years) }
