@@ -1,9 +1,6 @@
 # Notes
 
 ## Open questions
-- **Should additions above the year's market value be refused?** Here they're held to the market
-  value, which suits a building that cost more than it's worth. But a stray zero then ends the
-  benefit early, with no warning.
 - **Should a "Total" be refused?** Here a bill's "Total" line that's entered as a levy is refunded
   like any other.
 
@@ -31,6 +28,8 @@
 - A resetting sale in the appeal's own year doesn't stop the correction, since it's the reset value
   that was appealed. The case is refused unless that year's taxable value was its market value.
   The decision may set `corrected_taxable_value` in such a year too, and that carries forward.
+- Additions are held to the `market_value` that's given, even in the appeal's year or a reset year,
+  where they change nothing. They may be above the corrected market value.
 - An appeal that raises a value is refused. One that changes no taxable value is worth nothing.
 - A claim dated before the appealed year is refused. Years after the claim can be refunded.
 - Years that are skipped, repeated or out of order are refused, and so is a JSON name that's unknown.

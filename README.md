@@ -68,7 +68,7 @@ its worth, give that fraction as the market value.
 | `years` | The appeal's year and each later one, in order. Add future years to look ahead |
 | `year`, `market_value` | The market value as it was assessed, with any additions in it |
 | `inflation_percent` | Optional. It takes the place of the cap if it's lower, and may be negative |
-| `additions` | Optional. Improvements that are taxed for the first time that year |
+| `additions` | Optional. The value added, not the cost, by improvements that are first taxed that year |
 | `sale` | Optional. `"resetting"` or `"exempt"`, in the year that it takes effect on the roll |
 | `levies` | Optional. One for each taxing body, with the fields below |
 | `body`, `mills` | Its name, and its tax for each $1,000 of value |
@@ -80,6 +80,9 @@ no more than the market value. A resetting sale makes it the market value. Each 
 rounded to the nearest cent. The *saving* is the original tax less the corrected tax. It's a
 `refund` so far as it was paid, and otherwise `unpaid`, or else it's all `too_old`.
 [NOTES.md](NOTES.md) has the finer points, and the choices that a given state's law may differ on.
+
+A case is refused if a year's `additions` are above its `market_value`, which includes them. Equal is
+allowed. This can't catch a wrong addition that stays within the market value.
 
 ## To check
 
@@ -107,6 +110,7 @@ These are proved of every report that it returns:
 
 - Taxable value never exceeds that year's market value, with the appeal or without it. In the appeal's
   year the report gives the corrected market value, so the original taxable value may be above that.
+- No year's additions are above the market value that was given for it.
 - Each later value is exactly what the cap, the additions and the resets allow, in old years too.
 - From a resetting sale after the appeal's year, the appeal changes no value and saves nothing. One
   in the appeal's own year doesn't stop the correction.

@@ -36,7 +36,7 @@ pub data TaxYear {
   year: Year,
   market_value: Dollars,              // as assessed, with any additions in it
   inflation_percent: Change? = none,  // takes the place of the cap, if it's lower
-  additions: Dollars = 0,             // improvements that are taxed for the first time this year
+  additions: Dollars = 0,             // the value of improvements that are first taxed this year
   sale: Sale? = none,                 // a sale that takes effect on this year's roll
   levies: List<Levy> = [],            // without these, the year only passes its value forward
 }
@@ -65,6 +65,7 @@ pub type Problem =
   | reset_below_market
   | appeal_raises_value
   | corrected_taxable_above_market
+  | additions_above_market(year: Year)
 
 pub Problem is Shown {
   fn text(self) -> LogLine {
@@ -81,6 +82,7 @@ pub Problem is Shown {
       :appeal_raises_value => "the appeal's corrected value is above the original one"
       :corrected_taxable_above_market =>
         "the corrected taxable value is above the corrected market value"
+      :additions_above_market(year) => "the additions in {year} are above that year's market value: give the value added, not the cost"
     }
   }
 }
@@ -92,6 +94,7 @@ pub spec fn is_sound(case: Case) -> Bool {
     and every facts in case.years { has_distinct_bodies(facts.levies) }
     and is_sound_appeal(case.appeal, case.years[0])
     and spells_bodies_one_way(case.years)
+    and every facts in case.years { facts.additions <= facts.market_value }
 }
 
 pub spec fn has_distinct_bodies(levies: [Levy]) -> Bool {
@@ -151,6 +154,9 @@ pub spec fn has_problem(case: Case, problem: Problem) -> Bool {
       or (appeal.corrected_taxable_value is some(value) and value > appeal.original_taxable_value)
     :corrected_taxable_above_market =>
       appeal.corrected_taxable_value is some(value) and value > appeal.corrected_market_value
+    :additions_above_market(year) => any facts in case.years {
+      facts.year == year and facts.additions > facts.market_value
+    }
   }
 }
 
@@ -178,6 +184,9 @@ pub fn Case.check(self) fails Problem {
 
   check_spellings(@years)
   check_appeal(@appeal, first)
+  for facts in @years {
+    if facts.additions > facts.market_value { fail Problem.additions_above_market(facts.year) }
+  }
 }
 
 // A line that was entered twice would be refunded twice.

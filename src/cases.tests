@@ -44,6 +44,19 @@ test "a taxable value above its market value is refused" {
   }) fails :corrected_taxable_above_market
 }
 
+test "additions may equal the market value that's given, but not pass it, in any year" {
+  var case = case_of(appeal, [2021, 2022, 2023, 2024])
+  case.years[2].sale = :resetting
+
+  // In 2021, this is above the corrected market value.
+  at = each(0..4)
+  case.years[at].additions = 400_000
+  case.check()
+
+  case.years[at].additions = 400_001
+  expect case.check() fails :additions_above_market(2021 + at)
+}
+
 test "a reset in the appeal's year has to show on the roll" {
   var case = case_of(appeal, [2021])
   case.years[0].sale = :resetting

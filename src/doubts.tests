@@ -75,6 +75,17 @@ test "a levy of 0 mills counts as given, and a year with no gap misses no body" 
   expect to_check(case) == [missing(2022, "School", later_years: 0)]
 }
 
+test "additions that equal the market value end the gap, and earlier years still miss a body" {
+  var case = case_of(2024, 2026, [
+    [county(2000), school(4000)],
+    [county(2060)],
+    [county(2350), school(4700)],
+  ])
+  case.years[2].additions = 470_000
+  expect reports.rebuild(case).total.refund == 2015
+  expect to_check(case) == [missing(2025, "School", later_years: 0)]
+}
+
 test "a year after the claim's can miss a body" {
   expect to_check(case_of(2021, 2021, [[county(2000), fire(400)], [county(2060)]]))
     == [missing(2022, "Fire", later_years: 0)]
