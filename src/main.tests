@@ -182,6 +182,17 @@ test "a body's refund isn't split by a year that spells its name another way" wi
   })
 }
 
+test "a bill's total isn't refunded on top of its levies" with scenarios {
+  with_tool(() => {
+    body = each("Total", "TOTAL ")
+    expect_refusal(
+      `"paid": 3141.42}`,
+      `"paid": 3141.42}, {"body": "BODY", "mills": 12.1734, "paid": 5222.92}`.replace("BODY", body),
+      "\"{body}\" in 2023 looks like a bill's total: list only each taxing body's own levy",
+    )
+  })
+}
+
 test "additions with stray zeros don't wipe out the refund" with scenarios {
   with_tool(() => {
     expect_refusal(
