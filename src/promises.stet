@@ -210,6 +210,16 @@ pub spec fn splits_no_body(totals: Map<Text, Saving>) -> Bool {
   }
 }
 
+// No bill, and no body's share of the refund, is under a name that a reader would take for "Total".
+pub spec fn takes_no_total_for_a_body(report: Report) -> Bool {
+  every body: Text {
+    if report.bodies.has(body)
+        or any rebuilt in report.years { has_bill_from(body, rebuilt.bills) } {
+      names.key_of(body) != names.key_of("Total")
+    }
+  }
+}
+
 // This carries the check on a case's names over to its report.
 proof fn only_levies_are_billed(case: Case, history: [Values], years: [RebuiltYear]) {
   require years.size == history.size == case.years.size

@@ -56,6 +56,7 @@ pub fn rebuild(case: Case) -> Report {
   claim if succeeds { result.bodies.keys() == bodies_in_order(result.years) }
   claim if succeeds { bills_no_body_twice(result.years) }
   claim if succeeds { splits_no_body(result.bodies) }
+  claim if succeeds { takes_no_total_for_a_body(result) }
   claim if succeeds { points_out_just_what_is_true(case, result) }
 
   history = values.carry_forward(case)
