@@ -1,8 +1,7 @@
 # Notes
 
 ## Open questions
-- **Should a "Total" be refused?** Here a bill's "Total" line that's entered as a levy is refunded
-  like any other.
+None.
 
 ## Rules that must always hold
 1. My taxable value is never above that year's market value.
@@ -36,6 +35,8 @@
 - A taxing body is known by its name. One that's listed twice in a year is refused. So is a case with
   two names that differ only in capitals, spacing, invisible characters or how an accent was typed.
   "County" and "Cook County" are two bodies.
+- A refusal quotes a name as it was typed, but writes a control character or a direction mark as an
+  escape, and cuts a name of over 1,000 bytes short.
 - What's left after a percent exemption is rounded down to a dollar. Half a cent of tax rounds up.
 - An exemption can bring a tax to zero, but never below.
 - A payment goes to the corrected tax first, and isn't moved to another body or year.

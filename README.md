@@ -84,6 +84,9 @@ rounded to the nearest cent. The *saving* is the original tax less the corrected
 A case is refused if a year's `additions` are above its `market_value`, which includes them. Equal is
 allowed. This can't catch a wrong addition that stays within the market value.
 
+A case is refused if a body is named "Total", or anything alike, such as "TOTAL ", since a bill's
+total would refund each levy twice. This can't catch a total under another name, such as "Amount due".
+
 ## To check
 
 Read these before you file the refund, since each may mean that it's wrong. The statement ends with
@@ -121,8 +124,8 @@ These are proved of every report that it returns:
 - The `refund`, `unpaid` and `too_old` totals add up to the cent. Each year's and each body's are the
   sums of its own bills, and the years and the bodies both add up to the grand total.
 - The bodies listed are just those that have a levy, each once, in the order that they first appear.
-- No body gets two bills in a year, or two totals, under names that are spelled alike. Which names
-  count as alike, such as "County" and "county ", is only tested.
+- No body gets two bills in a year, or two totals, under names that are spelled alike, and none has
+  a name like "Total". Which names count as alike, such as "County" and "county ", is only tested.
 - The benefit is said to run out in the first year that the two values meet, and they never part
   again.
 - Its cause is a sale if one reset that year, or else the market value if the corrected value is at

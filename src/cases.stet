@@ -66,6 +66,7 @@ pub type Problem =
   | appeal_raises_value
   | corrected_taxable_above_market
   | additions_above_market(year: Year)
+  | total_as_body(year: Year, body: Text)
 
 pub Problem is Shown {
   fn text(self) -> LogLine {
@@ -83,6 +84,8 @@ pub Problem is Shown {
       :corrected_taxable_above_market =>
         "the corrected taxable value is above the corrected market value"
       :additions_above_market(year) => "the additions in {year} are above that year's market value: give the value added, not the cost"
+      :total_as_body(year, body) =>
+        "{body} in {year} looks like a bill's total: list only each taxing body's own levy"
     }
   }
 }
@@ -94,6 +97,7 @@ pub spec fn is_sound(case: Case) -> Bool {
     and every facts in case.years { has_distinct_bodies(facts.levies) }
     and is_sound_appeal(case.appeal, case.years[0])
     and spells_bodies_one_way(case.years)
+    and names_no_total(case.years)
     and every facts in case.years { facts.additions <= facts.market_value }
 }
 
@@ -113,6 +117,12 @@ pub spec fn spells_bodies_one_way(years: [TaxYear]) -> Bool {
 
 pub spec fn are_respellings(body: Text, other: Text) -> Bool {
   body != other and names.key_of(body) == names.key_of(other)
+}
+
+pub spec fn names_no_total(years: [TaxYear]) -> Bool {
+  every body: Text {
+    if is_named(body, years) { names.key_of(body) != names.key_of("Total") }
+  }
 }
 
 pub spec fn is_named(body: Text, years: [TaxYear]) -> Bool {
@@ -157,6 +167,7 @@ pub spec fn has_problem(case: Case, problem: Problem) -> Bool {
     :additions_above_market(year) => any facts in case.years {
       facts.year == year and facts.additions > facts.market_value
     }
+    :total_as_body(year, body) => is_total_named(year, body, case.years)
   }
 }
 
@@ -167,6 +178,11 @@ pub spec fn is_repeated(body: Text, levies: [Levy]) -> Bool {
 pub spec fn is_respelled(year: Year, body: Text, other: Text, years: [TaxYear]) -> Bool {
   are_respellings(body, other)
     and is_named(other, years)
+    and any facts in years { facts.year == year and has_levy(body, facts.levies) }
+}
+
+pub spec fn is_total_named(year: Year, body: Text, years: [TaxYear]) -> Bool {
+  names.key_of(body) == names.key_of("Total")
     and any facts in years { facts.year == year and has_levy(body, facts.levies) }
 }
 
@@ -182,7 +198,7 @@ pub fn Case.check(self) fails Problem {
     check_bodies(facts)
   }
 
-  check_spellings(@years)
+  check_names(@years)
   check_appeal(@appeal, first)
   for facts in @years {
     if facts.additions > facts.market_value { fail Problem.additions_above_market(facts.year) }
@@ -208,26 +224,37 @@ fn check_bodies(facts: TaxYear) {
 }
 
 // Everything else compares names exactly. So a second spelling would be refunded again in the same
-// year, and in another year would get a total of its own.
-fn check_spellings(years: [TaxYear]) {
-  claim succeeds == spells_bodies_one_way(years)
+// year, and in another year would get a total of its own. A bill's "Total" line would refund every
+// levy again.
+fn check_names(years: [TaxYear]) {
+  claim succeeds == (spells_bodies_one_way(years) and names_no_total(years))
   claim if fails Problem(problem) {
-    problem is :respelled_body(year, body, other) and is_respelled(year, body, other, years)
+    match problem {
+      :respelled_body(year, body, other) => is_respelled(year, body, other, years)
+      :total_as_body(year, body) => is_total_named(year, body, years)
+      else => false
+    }
   }
 
+  total_key = names.key_of("Total")
   var spellings = Map<Text, Text>()
   for at, facts in years {
     invariant every key, body in spellings { key == names.key_of(body) and is_named(body, years) }
+    invariant not spellings.has(total_key)
 
     for position, levy in facts.levies {
       invariant every key, body in spellings { key == names.key_of(body) and is_named(body, years) }
+      invariant not spellings.has(total_key)
       invariant every body: Text {
         if is_named(body, years[..at]) or has_levy(body, facts.levies[..position]) {
           spellings.get(names.key_of(body)) == body
         }
       }
 
-      first = spellings.get_or_insert(names.key_of(levy.body), levy.body)
+      name_key = names.key_of(levy.body)
+      if name_key == total_key { fail Problem.total_as_body(facts.year, levy.body) }
+
+      first = spellings.get_or_insert(name_key, levy.body)
       if first != levy.body { fail Problem.respelled_body(facts.year, levy.body, first) }
     }
   }

@@ -89,6 +89,18 @@ test "a taxing body's name is spelled one way, in every year" {
   expect case.check() fails :respelled_body(2021 + at, body, "Cañon")
 }
 
+test "no taxing body is named Total, however it's spelled and whatever it charges" {
+  var case = case_of(appeal, [2021, 2022, 2023])
+  case.years[0].levies =
+    ["Totals", "Total Fire", "To tal"].map(body => Levy { body, mills: 1, paid: 0 })
+  case.check()
+
+  at = each(0..3)
+  body: BodyName = each("Total", "TOTAL ", "\ttotal\u{a0}", "To\u{ad}tal", "\u{200e}Total")
+  case.years[at].levies.push(Levy { body, mills: each(0, 15), paid: 0 })
+  expect case.check() fails :total_as_body(2021 + at, body)
+}
+
 test "a refund isn't claimed before the year that it's for" {
   check_with(Appeal { ..appeal, claim_year: 2021 })
   expect check_with(Appeal { ..appeal, claim_year: 2020 }) fails :claim_before_appeal
