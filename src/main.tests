@@ -145,6 +145,16 @@ test "a misspelled, missing, repeated or blank field is refused" with scenarios 
   })
 }
 
+test "a name that's only a direction mark is refused as blank" with scenarios {
+  with_tool(() => {
+    expect_refusal(
+      "County",
+      each("\u{200e}", `\u200e`),
+      `"years[0].levies[0].body": can't be blank`,
+    )
+  })
+}
+
 test "a case that contradicts itself is refused" with scenarios {
   with_tool(() => {
     expect_refusal(
