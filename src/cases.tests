@@ -101,6 +101,30 @@ test "no taxing body is named Total, however it's spelled and whatever it charge
   expect case.check() fails :total_as_body(2021 + at, body)
 }
 
+// A name is blank just if the rule for alike names would take it for no name at all.
+fn expect_refused_if_blank(name: Text) {
+  expect (BodyName.of(name) is none) == (names.key_of(name) == names.key_of(""))
+}
+
+test "each character is a name by itself, unless it's spacing or invisible" {
+  for code in 0..=0x10ffff {
+    if Char.of(u32(code)) is some(character) { expect_refused_if_blank("{character}") }
+  }
+}
+
+table Piece      | typed: Str {
+  space          | " "
+  no_break_space | "\u{a0}"
+  direction_mark | "\u{200e}"
+  soft_hyphen    | "\u{ad}"
+  tag            | "\u{e0041}"
+  letter         | "市"
+}
+
+test "a run of characters is a name just if one of them can be seen" (pieces: List<Piece>) {
+  expect (BodyName.of(pieces.map(piece => piece.typed).join("")) is not none) == pieces.has(:letter)
+}
+
 test "a refund isn't claimed before the year that it's for" {
   check_with(Appeal { ..appeal, claim_year: 2021 })
   expect check_with(Appeal { ..appeal, claim_year: 2020 }) fails :claim_before_appeal
