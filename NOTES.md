@@ -35,6 +35,8 @@ None.
 - A taxing body is known by its name. One that's listed twice in a year is refused. So is a case with
   two names that differ only in capitals, spacing, invisible characters or how an accent was typed.
   "County" and "Cook County" are two bodies.
+- An invisible character is one that Unicode calls default ignorable. A control character that isn't
+  spacing doesn't count as one, since the statement prints a mark for it.
 - A refusal quotes a name as it was typed, but writes a control character or a direction mark as an
   escape, and cuts a name of over 1,000 bytes short.
 - What's left after a percent exemption is rounded down to a dollar. Half a cent of tax rounds up.

@@ -86,6 +86,7 @@ allowed. This can't catch a wrong addition that stays within the market value.
 
 A case is refused if a body is named "Total", or anything alike, such as "TOTAL ", since a bill's
 total would refund each levy twice. This can't catch a total under another name, such as "Amount due".
+A name that's only spacing and invisible characters is refused as blank.
 
 ## To check
 

@@ -43,7 +43,7 @@ pub data TaxYear {
 
 pub fn TaxYear.resets(self) -> Bool { @sale is some(:resetting) }
 
-pub type BodyName = Text where not it.is_blank(), "can't be blank"
+pub type BodyName = Text where not names.is_blank(it), "can't be blank"
 
 // What one taxing body charged in one year.
 pub data Levy {

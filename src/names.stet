@@ -1,4 +1,4 @@
-// Says which names a reader would take for the same taxing body.
+// Says which names a reader would take for the same taxing body, or for no name at all.
 import unicode
 
 // Two names have the same key if they differ only in capitals, in spacing, in characters that can't
@@ -13,4 +13,9 @@ pub fn key_of(name: Str) -> Text {
   }
 
   unicode.name_key(unicode.words(visible).join(" "))
+}
+
+// Str.is_blank knows only a few of the characters that can't be seen.
+pub fn is_blank(name: Str) -> Bool {
+  name.chars.all(character => character.is_space() or unicode.is_default_ignorable(character))
 }
