@@ -27,8 +27,8 @@ None.
 - A resetting sale in the appeal's own year doesn't stop the correction, since it's the reset value
   that was appealed. The case is refused unless that year's taxable value was its market value.
   The decision may set `corrected_taxable_value` in such a year too, and that carries forward.
-- Additions are held to the `market_value` that's given, even in the appeal's year or a reset year,
-  where they change nothing. They may be above the corrected market value.
+- Additions above the `market_value` that's given are refused even in the appeal's year or a reset
+  year, where they change nothing. They may be above the corrected market value.
 - An appeal that raises a value is refused. One that changes no taxable value is worth nothing.
 - A claim dated before the appealed year is refused. Years after the claim can be refunded.
 - Years that are skipped, repeated or out of order are refused, and so is a JSON name that's unknown.

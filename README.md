@@ -143,6 +143,7 @@ The proofs start at the `Case` and stop at the `Report` or the `Problem`. These 
 - Reading a case from JSON, and writing a report as JSON.
 - The statement, including its summary, and that its "To check" matches `to_check`.
 - The order of `to_check`, and that no entry is in it twice.
+- Which names count as blank.
 - The wording of each refusal, and the command's exit codes.
 - That a case of more than 92,233 levies gets its report, unless a total is too large.
 - That a program in another project gets the same report as the command.

@@ -114,7 +114,8 @@ fn could_refund(rebuilt: RebuiltYear) -> Bool {
 // Of the years that every body should be in, how many one is in: in all, and before it misses one.
 data Presence { total: Int = 0, unbroken: Int = 0 }
 
-// Looking for each body in each year would take far too long on a large case, so this counts.
+// `expected` is the years that every body should be in. Looking for each body in each of them would
+// take far too long on a large case, so this counts.
 fn missing_bodies(expected: [RebuiltYear], bodies: [Text]) -> List<Doubt> {
   proved require every rebuilt in expected { has_distinct_bills(rebuilt) }
 
