@@ -12,11 +12,19 @@ None.
 6. Winning never costs me: no value or tax goes up, and no refund is negative.
 7. No taxing body refunds more than I paid it, or more than the appeal saved me.
 8. The statement, the JSON and the library point out the same things, and each is true of my case.
+9. The decisions' shares add up to the total, to the cent, and none is negative.
+10. Winning a later year never changes an earlier year, or an earlier decision's share.
 
 ## Other rules
 - A fall in the market lowers the base for good: each year's cap starts from last year's taxable
   value. A temporary reduction that springs back faster than the cap isn't covered.
-- The appeal corrects one year. Later market values stand as given.
+- A decision corrects only its own year's market value. Years with no decision stand as given.
+- A later decision only lowers the value that the cap, the additions and any reset give. One that
+  lowers nothing is still listed, is worth nothing, and counts toward the limit of 100.
+- A taxable value that's set too high is refused in the appeal, where it's above the roll's. In a
+  later decision it's pointed out instead, even if it's above the roll's.
+- A decision's share is what it adds to the earlier ones, over all the years of the case. Later
+  decisions are left out of it, and so are their market values when its benefit's cause is found.
 - Only the appeal's saving is refunded, and only so far as it was paid. A payment above the rebuilt
   bill is pointed out, but not refunded.
 - The time for a refund is counted in whole tax years before the claim's, not from each payment.
@@ -28,7 +36,7 @@ None.
   that was appealed. The case is refused unless that year's taxable value was its market value.
   The decision may set `corrected_taxable_value` in such a year too, and that carries forward.
 - Additions above the `market_value` that's given are refused even in the appeal's year or a reset
-  year, where they change nothing. They may be above the corrected market value.
+  year, where they change nothing. They may be above a corrected market value, in any year.
 - An appeal that raises a value is refused. One that changes no taxable value is worth nothing.
 - A claim dated before the appealed year is refused. Years after the claim can be refunded.
 - Years that are skipped, repeated or out of order are refused, and so is a JSON name that's unknown.
@@ -44,10 +52,12 @@ None.
 - A payment goes to the corrected tax first, and isn't moved to another body or year.
 - In a year that's too old, all of the saving counts as too old, whether or not it was paid.
 - The benefit is the gap in taxable value. It hasn't run out while there's a gap, even in a year
-  whose exemptions leave no tax to save.
+  whose exemptions leave no tax to save. A later decision can open it again, so it runs out in the
+  year after the last that has a gap.
 - If several causes could end the benefit in one year, a resetting sale is named first, then the
-  market value, and then rounding.
+  market value that the report gives, and then rounding.
 - In the statement's tables, a name of over 80 characters runs on to further rows.
 - A payment that isn't the rebuilt original tax is pointed out even in a year that's too old, or has
   no gap.
 - A year with no levies at all is pointed out by itself, and isn't counted against any missing body.
+- A later decision that opens a gap can add to the later years that an earlier missing body counts.
