@@ -20,6 +20,7 @@ pub type Rules = cases.Rules
 pub type Appeal = cases.Appeal
 pub type TaxYear = cases.TaxYear
 pub type Sale = cases.Sale
+pub type Decision = cases.Decision
 pub type Levy = cases.Levy
 pub type BodyName = cases.BodyName
 

@@ -32,16 +32,28 @@ pub type Sale =
   | resetting  // sets taxable value to market value
   | exempt     // leaves the cap in place, as a transfer to a spouse often does
 
+// What the appeal of a later year won. It can only lower that year's corrected taxable value.
+pub data Decision {
+  corrected_market_value: Dollars,
+  corrected_taxable_value: Dollars? = none,  // if the decision sets it too
+}
+
 pub data TaxYear {
   year: Year,
   market_value: Dollars,              // as assessed, with any additions in it
   inflation_percent: Change? = none,  // takes the place of the cap, if it's lower
   additions: Dollars = 0,             // the value of improvements that are first taxed this year
   sale: Sale? = none,                 // a sale that takes effect on this year's roll
+  decision: Decision? = none,         // only in a year after the appeal's
   levies: List<Levy> = [],            // without these, the year only passes its value forward
 }
 
 pub fn TaxYear.resets(self) -> Bool { @sale is some(:resetting) }
+
+// The market value of a year after the appeal's, once any decision is made.
+pub fn TaxYear.decided_market_value(self) -> Dollars {
+  @decision?.corrected_market_value else @market_value
+}
 
 pub type BodyName = Text where not names.is_blank(it), "can't be blank"
 

@@ -2,7 +2,7 @@
 // none of the library's functions.
 import json
 import ./benefits { Benefit, Cause, Ending, Standing }
-import ./cases { Appeal, Case, Levy, Rules, Sale, TaxYear }
+import ./cases { Appeal, Case, Decision, Levy, Rules, Sale, TaxYear }
 import ./amounts { Mills, Percent, Usd }
 import ./bills
 import ./reports
@@ -43,11 +43,15 @@ data DrawnLevy {
   dimes_paid: Small,
 }
 
+// Each is how far a value is below the highest that's allowed.
+data DrawnDecision { market_cut: Small, taxable_cut: Small? }
+
 data DrawnYear {
   market_value: Small,
   inflation: DrawnPercent?,
   additions: Tiny,
   sale: Sale?,
+  decision: DrawnDecision?,  // unused in the appeal's year
   levies: List<DrawnLevy>,
 }
 
@@ -92,9 +96,21 @@ fn year_of(drawn: DrawnYear, property: Property, year: Int) -> TaxYear {
   }
 }
 
+fn decision_of(drawn: DrawnDecision, property: Property, market_value: Int) -> Decision {
+  proved = max(market_value - property.scaled(drawn.market_cut), 0)
+  Decision {
+    corrected_market_value: proved,
+    corrected_taxable_value: drawn.taxable_cut.map(cut => max(proved - property.scaled(cut), 0)),
+  }
+}
+
 fn case_of(drawn: Drawn, property: Property) -> Case {
   var years: List<TaxYear> = [year_of(drawn.first, property, 2000)]
-  for at, later in drawn.later { years.push(year_of(later, property, 2001 + at)) }
+  for at, later in drawn.later {
+    facts = year_of(later, property, 2001 + at)
+    decision = later.decision.map(won => decision_of(won, property, facts.market_value))
+    years.push(TaxYear { ..facts, decision })
+  }
 
   market = years[0].market_value
   on_roll = market
@@ -121,15 +137,35 @@ fn model_start(appeal: Appeal) -> Int {
   min(appeal.original_taxable_value, appeal.corrected_market_value)
 }
 
-// The taxable value in the year at `at`, given the value in the year of the appeal.
-fn model_value(case: Case, start: Int, at: Int) -> Int {
-  if at == 0 { return start }
-  facts = case.years[at]
+// The taxable value on the roll, in the year at `at`.
+fn model_original(case: Case, at: Int) -> Int {
+  if at == 0 { return case.appeal.original_taxable_value }
+  model_next(case, model_original(case, at - 1), case.years[at])
+}
+
+fn model_corrected(case: Case, at: Int) -> Int {
+  if at == 0 { return model_start(case.appeal) }
+  var value = model_next(case, model_corrected(case, at - 1), case.years[at])
+  if case.years[at].decision is some(won) {
+    if won.corrected_market_value < value { value = won.corrected_market_value }
+    if won.corrected_taxable_value is some(decided) and decided < value { value = decided }
+  }
+
+  value
+}
+
+fn model_market(case: Case, at: Int) -> Int {
+  if at == 0 { return case.appeal.corrected_market_value }
+  if case.years[at].decision is some(won) { return won.corrected_market_value }
+  case.years[at].market_value
+}
+
+fn model_next(case: Case, previous: Int, facts: TaxYear) -> Int {
   if facts.sale == :resetting { return facts.market_value }
 
   var rise: Int = case.rules.cap_percent.units
   if facts.inflation_percent is some(rate) { rise = min(rise, rate.units) }
-  millionths = model_value(case, start, at - 1) * (1_000_000 + rise) + facts.additions * 1_000_000
+  millionths = previous * (1_000_000 + rise) + facts.additions * 1_000_000
 
   // It counts up a digit at a time, so that it shares no rounding with the library.
   var value = 0
@@ -171,13 +207,13 @@ fn expect_model_report(case: Case) {
   report = reports.rebuild(case)
   expect report.years.size == case.years.size
 
-  on_roll = case.appeal.original_taxable_value
   var lines = List<(Text, (Int, Int, Int))>(), benefit: Benefit? = none, gap = 0
   for at, facts in case.years {
-    original = model_value(case, on_roll, at)
-    corrected = model_value(case, model_start(case.appeal), at)
+    original = model_original(case, at)
+    corrected = model_corrected(case, at)
     rebuilt = report.years[at]
     expect rebuilt.taxable_value == values.Values { original, corrected }
+    expect rebuilt.market_value == model_market(case, at)
 
     is_too_old = case.appeal.claim_year - facts.year > case.rules.refund_years
     savings = facts.levies.map(levy => model_saving(levy, original, corrected, is_too_old))
@@ -220,10 +256,7 @@ fn pointed(kind: Str, year: Int, fields: Str, words: Str) -> Pointed {
   Pointed { entry: "\{\"kind\":\"{kind}\",\"year\":{year}{fields}\}", line: "{year}: {words}.\n" }
 }
 
-fn model_gap(case: Case, at: Int) -> Int {
-  model_value(case, case.appeal.original_taxable_value, at)
-    - model_value(case, model_start(case.appeal), at)
-}
+fn model_gap(case: Case, at: Int) -> Int { model_original(case, at) - model_corrected(case, at) }
 
 fn is_in_time(case: Case, year: Int) -> Bool {
   case.appeal.claim_year - year <= case.rules.refund_years
@@ -253,8 +286,7 @@ fn model_to_check(case: Case) -> List<Pointed> {
   var found = List<Pointed>()
   for at, facts in case.years {
     for levy in facts.levies {
-      billed =
-        Usd.units(model_cents(model_value(case, case.appeal.original_taxable_value, at), levy))
+      billed = Usd.units(model_cents(model_original(case, at), levy))
       if levy.paid == billed { continue }
       words = "{levy.body} was paid ${levy.paid.text().with_commas()}, "
         + "but its original tax works out to ${billed.text().with_commas()}"

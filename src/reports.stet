@@ -22,7 +22,7 @@ pub Report is Json
 
 pub data RebuiltYear {
   year: Year,
-  market_value: Dollars,  // the corrected one, in the year of the appeal
+  market_value: Dollars,  // the corrected one, in the year of the appeal or of a later decision
   taxable_value: Values,
   is_refundable: Bool,
   bills: List<Bill>,  // one for each of the year's levies, in their order
@@ -105,7 +105,12 @@ fn rebuild_year(case: Case, facts: TaxYear, taxable_value: Values) -> RebuiltYea
   }
 
   is_appealed = facts.year == case.appeal.year
-  market_value = if is_appealed { case.appeal.corrected_market_value } else { facts.market_value }
+  market_value = if is_appealed {
+    case.appeal.corrected_market_value
+  } else {
+    facts.decided_market_value()
+  }
+
   RebuiltYear {
     year: facts.year,
     market_value,

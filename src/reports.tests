@@ -1,6 +1,6 @@
 import ./amounts { Tax }
 import ./benefits { Ending }
-import ./cases { Appeal, Levy, Rules }
+import ./cases { Appeal, Decision, Levy, Rules }
 
 // The county takes 5 mills, and the school 10 mills after an exemption.
 fn levies(county: Tax, school: Tax) -> List<Levy> {
@@ -54,9 +54,14 @@ test "bodies are listed in the order of their first bills, even if they save not
   expect bodies["Airport"] == Saving {}
 }
 
-test "only the appeal's year has its market value corrected" {
-  expect rebuild(sold_house()).years.map(rebuilt => Int(rebuilt.market_value))
+test "only the years of the appeal and of later decisions have their market values corrected" {
+  var case = sold_house()
+  expect rebuild(case).years.map(rebuilt => Int(rebuilt.market_value))
     == [300_000, 450_000, 500_000, 520_000]
+
+  case.years[2].decision = Decision { corrected_market_value: 480_000 }
+  expect rebuild(case).years.map(rebuilt => Int(rebuilt.market_value))
+    == [300_000, 450_000, 480_000, 520_000]
 }
 
 test "an old year needs no bills to pass its value forward" {

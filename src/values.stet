@@ -1,8 +1,8 @@
-// Carries taxable value from year to year, both as it was assessed and as the appeal corrects it.
+// Carries taxable value from year to year, both as it was assessed and as the decisions correct it.
 import ./amounts { Change, Dollars, whole_percent }
-import ./cases { Appeal, Case, Problem, Rules, TaxYear, has_problem, is_sound }
+import ./cases { Appeal, Case, Decision, Problem, Rules, TaxYear, has_problem, is_sound }
 
-// One year's taxable value, before exemptions: without the appeal, and with it.
+// One year's taxable value, before exemptions: without the decisions, and with them.
 pub data Values { original: Dollars, corrected: Dollars }
 
 pub fn Values.gap(self) -> Int { @original - @corrected }
@@ -23,9 +23,10 @@ pub fn carry_forward(case: Case) -> List<Values> {
   for at in 1..case.years.size {
     invariant history.size == at and values == history[at - 1] and is_carried(case, history)
 
+    facts = case.years[at]
     values = Values {
-      original: next_value(case.rules, values.original, case.years[at]),
-      corrected: next_value(case.rules, values.corrected, case.years[at]),
+      original: next_value(case.rules, values.original, facts),
+      corrected: lowered(next_value(case.rules, values.corrected, facts), facts.decision),
     }
 
     history.push(values)
@@ -79,7 +80,14 @@ fn appealed_values(appeal: Appeal) -> Values {
   Values { original, corrected }
 }
 
-// Returns this year's taxable value, given last year's.
+// A later decision never raises the value, even if it sets a higher one.
+fn lowered(value: Dollars, decision: Decision?) -> Dollars {
+  won = decision else return value
+  under_market = min(value, won.corrected_market_value)
+  min(under_market, won.corrected_taxable_value else under_market)
+}
+
+// Returns this year's taxable value, given last year's, before any decision.
 pub fn next_value(rules: Rules, previous: Dollars, facts: TaxYear) -> Dollars {
   claim follows(rules, previous, facts, result)
 

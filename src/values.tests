@@ -73,3 +73,26 @@ test "a decision can set the taxable value itself" {
   ordered = Appeal { ..appeal, original_taxable_value: 250_000, corrected_taxable_value: 200_000 }
   expect pairs(case_of(ordered, [rising])) == [(250_000, 200_000), (257_500, 206_000)]
 }
+
+// The corrected values in 2022 and 2023, if 2022 has these facts and a decision.
+fn decided_values(facts: TaxYear, market: Dollars, set_value: Dollars? = none) -> List<Int> {
+  decision = Decision { corrected_market_value: market, corrected_taxable_value: set_value }
+  case = case_of(appeal, [TaxYear { ..facts, decision }, TaxYear { ..rising, year: 2023 }])
+  pairs(case)[1..].map(pair => pair.1)
+}
+
+test "a later decision lowers the value to the least that it gives, and later years carry on" {
+  expect decided_values(rising, 200_000) == [200_000, 206_000]
+  expect decided_values(rising, 200_000, 100_000) == [100_000, 103_000]
+  expect decided_values(rising, 450_000, 100_000) == [100_000, 103_000]
+}
+
+test "a later decision never raises the value" {
+  expect decided_values(rising, 450_000) == [309_000, 318_270]
+  expect decided_values(rising, 450_000, each(309_000, 309_001, 450_000)) == [309_000, 318_270]
+}
+
+test "a later decision comes after that year's additions and reset" {
+  expect decided_values(TaxYear { ..rising, additions: 50_000 }, 320_000) == [320_000, 329_600]
+  expect decided_values(TaxYear { ..rising, sale: :resetting }, 450_000) == [450_000, 463_500]
+}
