@@ -6,13 +6,13 @@ import ./cases { TaxYear }
 import ./values { Values, gap_of }
 
 pub type Benefit =
-  | never_began  // the appeal left its own year's taxable value as it was
+  | never_began  // no year has a gap
   | ends(Ending)
   | continues(Standing)
 
 pub Benefit is Json { tag = :member("status") }
 
-// `year` is the first one with no benefit.
+// `year` is the one after the last that has a gap.
 pub data Ending { year: Year, cause: Cause }
 
 pub type Cause =
@@ -28,42 +28,49 @@ pub fn find_benefit(years: [TaxYear], history: [Values]) -> Benefit {
 
   claim describes(result, years, history)
 
-  closed = history.find_where(each => each.gap() == 0) else {
-    last = years.size - 1
+  // A later decision can open a gap again, so only the last one counts.
+  last = history.find_last_where(each => each.gap() != 0) else return :never_began
+  if last == years.size - 1 {
     return :continues(Standing { year: years[last].year, gap: history[last].gap() })
   }
 
-  if closed == 0 { return :never_began }
+  closed = last + 1
   :ends(Ending { year: years[closed].year, cause: cause_of_ending(years[closed], history[closed]) })
 }
 
-// Says that a Benefit names the first year with no gap and its cause, or else that there's no such
-// year.
+// Says that a Benefit names the year after the last with a gap, and its cause, or else why there's
+// no such year.
 pub spec fn describes(benefit: Benefit, years: [TaxYear], history: [Values]) -> Bool {
   match benefit {
-    :never_began => gap_of(history[0]) == 0
+    :never_began => every each in history { gap_of(each) == 0 }
     :ends(ending) => any at in 1..history.size {
       years[at].year == ending.year
-        and gap_of(history[at]) == 0
+        and gap_of(history[at - 1]) != 0
         and is_cause(ending.cause, years[at], history[at])
-        and every earlier in 0..at { gap_of(history[earlier]) != 0 }
+        and every later in at..history.size { gap_of(history[later]) == 0 }
     }
     :continues(standing) => standing.year == years[years.size - 1].year
       and standing.gap == gap_of(history[history.size - 1])
-      and every each in history { gap_of(each) != 0 }
+      and standing.gap != 0
   }
 }
 
 // Exactly one cause fits a year in which the two values are equal.
 pub spec fn is_cause(cause: Cause, facts: TaxYear, met: Values) -> Bool {
+  market_value = if facts.decision is some(won) {
+    won.corrected_market_value
+  } else {
+    facts.market_value
+  }
+
   match cause {
     :sale => facts.sale == :resetting
-    :market_value => facts.sale != :resetting and met.corrected == facts.market_value
-    :rounding => facts.sale != :resetting and met.corrected != facts.market_value
+    :market_value => facts.sale != :resetting and met.corrected == market_value
+    :rounding => facts.sale != :resetting and met.corrected != market_value
   }
 }
 
 fn cause_of_ending(facts: TaxYear, met: Values) -> Cause {
   if facts.resets() { return :sale }
-  if met.corrected == facts.market_value { :market_value } else { :rounding }
+  if met.corrected == facts.decided_market_value() { :market_value } else { :rounding }
 }

@@ -1,5 +1,5 @@
 import ./amounts { Dollars }
-import ./cases { Appeal, Case, Rules }
+import ./cases { Appeal, Case, Decision, Rules }
 
 // The benefit of an appeal in 2021, of a house that was assessed and taxed at $400,000.
 fn benefit_of(corrected_market_value: Dollars, later: [TaxYear]) -> Benefit {
@@ -58,4 +58,29 @@ test "a resetting sale is the cause even if the market would have closed the gap
 
 test "an appeal that changes no taxable value has no benefit" {
   expect benefit_of(400_000, [rising]) == :never_began
+}
+
+fn won(facts: TaxYear, corrected_market_value: Dollars) -> TaxYear {
+  TaxYear { ..facts, decision: Decision { corrected_market_value } }
+}
+
+test "a benefit that stops and starts again runs out after its last gap" {
+  sold = TaxYear { ..rising, sale: :resetting }
+  decided = won(TaxYear { year: 2023, market_value: 500_000 }, 450_000)
+  expect benefit_of(300_000, [sold, decided]) == :continues(Standing { year: 2023, gap: 50_000 })
+  expect benefit_of(300_000, [sold, decided, TaxYear { year: 2024, market_value: 460_000 }])
+    == :ends(Ending { year: 2024, cause: :market_value })
+}
+
+test "a later decision can begin a benefit that the appeal didn't" {
+  expect benefit_of(400_000, [won(rising, 412_000)]) == :never_began
+  expect benefit_of(400_000, [won(rising, 411_999)]) == :continues(Standing { year: 2022, gap: 1 })
+}
+
+test "the cause goes by the market value that a decision corrects" {
+  halved = TaxYear { ..rising, inflation_percent: -50.0001 }
+  expect benefit_of(399_999, [won(halved, 199_999)])
+    == :ends(Ending { year: 2022, cause: :market_value })
+  expect benefit_of(399_999, [won(halved, 200_000)])
+    == :ends(Ending { year: 2022, cause: :rounding })
 }

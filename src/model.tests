@@ -203,11 +203,34 @@ fn added(parts: [(Int, Int, Int)]) -> (Int, Int, Int) {
   (parts.sum(part => part.0), parts.sum(part => part.1), parts.sum(part => part.2))
 }
 
+// `history` has each year's higher and lower taxable value.
+fn model_benefit(case: Case, history: [(Int, Int)]) -> Benefit {
+  var benefit: Benefit = :never_began
+  for at, (higher, lower) in history {
+    facts = case.years[at]
+    if higher > lower {
+      benefit = :continues(Standing { year: facts.year, gap: higher - lower })
+    } else if benefit is :continues(_) {
+      cause: Cause = if facts.sale == :resetting {
+        :sale
+      } else if higher == model_market(case, at) {
+        :market_value
+      } else {
+        :rounding
+      }
+
+      benefit = :ends(Ending { year: facts.year, cause })
+    }
+  }
+
+  benefit
+}
+
 fn expect_model_report(case: Case) {
   report = reports.rebuild(case)
   expect report.years.size == case.years.size
 
-  var lines = List<(Text, (Int, Int, Int))>(), benefit: Benefit? = none, gap = 0
+  var lines = List<(Text, (Int, Int, Int))>(), history = List<(Int, Int)>()
   for at, facts in case.years {
     original = model_original(case, at)
     corrected = model_corrected(case, at)
@@ -220,23 +243,10 @@ fn expect_model_report(case: Case) {
     expect rebuilt.bills.map(bill => cents(bill.saving)) == savings
     expect cents(rebuilt.total) == added(savings)
     for position, levy in facts.levies { lines.push((levy.body, savings[position])) }
-
-    gap = original - corrected
-    if benefit is none and gap == 0 {
-      cause: Cause = if facts.sale == :resetting {
-        :sale
-      } else if original == facts.market_value {
-        :market_value
-      } else {
-        :rounding
-      }
-
-      benefit = if at == 0 { :never_began } else { :ends(Ending { year: facts.year, cause }) }
-    }
+    history.push((original, corrected))
   }
 
-  expect report.benefit
-    == (benefit else :continues(Standing { year: case.appeal.year + case.years.size - 1, gap }))
+  expect report.benefit == model_benefit(case, history)
   expect cents(report.total) == added(lines.map(line => line.1))
   by_body = lines.group_by(line => line.0)
   expect report.bodies.keys() == by_body.keys()
