@@ -79,6 +79,12 @@ pub type Problem =
   | corrected_taxable_above_market
   | additions_above_market(year: Year)
   | total_as_body(year: Year, body: Text)
+  | decision_in_appeal_year(year: Year)
+  | decision_raises_value(year: Year)
+  | decision_taxable_above_market(year: Year)
+  | too_many_decisions(year: Year)
+
+const max_later_decisions = 100
 
 pub Problem is Shown {
   fn text(self) -> LogLine {
@@ -98,6 +104,13 @@ pub Problem is Shown {
       :additions_above_market(year) => "the additions in {year} are above that year's market value: give the value added, not the cost"
       :total_as_body(year, body) =>
         "{body} in {year} looks like a bill's total: list only each taxing body's own levy"
+      :decision_in_appeal_year(year) =>
+        "the decision in {year} is in the appeal's own year: give its values in the appeal"
+      :decision_raises_value(year) =>
+        "the decision in {year} has a corrected market value above that year's market value"
+      :decision_taxable_above_market(year) =>
+        "the decision in {year} sets a taxable value above its corrected market value"
+      :too_many_decisions(year) => "the decision in {year} is one too many: a case may have {max_later_decisions} after the appeal"
     }
   }
 }
@@ -111,6 +124,21 @@ pub spec fn is_sound(case: Case) -> Bool {
     and spells_bodies_one_way(case.years)
     and names_no_total(case.years)
     and every facts in case.years { facts.additions <= facts.market_value }
+    and has_sound_decisions(case.years)
+}
+
+pub spec fn has_sound_decisions(years: [TaxYear]) -> Bool {
+  decision_count(years) <= 100 and every at in 0..years.size {
+    if years[at].decision is some(won) {
+      at > 0
+        and won.corrected_market_value <= years[at].market_value
+        and (won.corrected_taxable_value else 0) <= won.corrected_market_value
+    }
+  }
+}
+
+pub spec fn decision_count(years: [TaxYear]) -> Int {
+  years.count(facts => facts.decision is not none)
 }
 
 pub spec fn has_distinct_bodies(levies: [Levy]) -> Bool {
@@ -180,6 +208,25 @@ pub spec fn has_problem(case: Case, problem: Problem) -> Bool {
       facts.year == year and facts.additions > facts.market_value
     }
     :total_as_body(year, body) => is_total_named(year, body, case.years)
+    :decision_in_appeal_year(_)
+      | :decision_raises_value(_)
+      | :decision_taxable_above_market(_)
+      | :too_many_decisions(_) => has_decision_problem(case.years, problem)
+  }
+}
+
+pub spec fn has_decision_problem(years: [TaxYear], problem: Problem) -> Bool {
+  any at in 0..years.size {
+    facts = years[at]
+    facts.decision is some(won) and match problem {
+      :decision_in_appeal_year(year) => year == facts.year and at == 0
+      :decision_raises_value(year) =>
+        year == facts.year and won.corrected_market_value > facts.market_value
+      :decision_taxable_above_market(year) =>
+        year == facts.year and (won.corrected_taxable_value else 0) > won.corrected_market_value
+      :too_many_decisions(year) => year == facts.year and decision_count(years[..at]) == 100
+      else => false
+    }
   }
 }
 
@@ -215,6 +262,8 @@ pub fn Case.check(self) fails Problem {
   for facts in @years {
     if facts.additions > facts.market_value { fail Problem.additions_above_market(facts.year) }
   }
+
+  check_decisions(@years)
 }
 
 // A line that was entered twice would be refunded twice.
@@ -285,5 +334,28 @@ fn check_appeal(appeal: Appeal, facts: TaxYear) {
   if appeal.corrected_taxable_value is some(value) {
     if value > appeal.original_taxable_value { fail Problem.appeal_raises_value }
     if value > appeal.corrected_market_value { fail Problem.corrected_taxable_above_market }
+  }
+}
+
+fn check_decisions(years: [TaxYear]) {
+  claim succeeds == has_sound_decisions(years)
+  claim if fails Problem(problem) { has_decision_problem(years, problem) }
+
+  var count = 0
+  for at, facts in years {
+    invariant count == decision_count(years[..at]) and has_sound_decisions(years[..at])
+
+    won = facts.decision else continue
+    if at == 0 { fail Problem.decision_in_appeal_year(facts.year) }
+    if won.corrected_market_value > facts.market_value {
+      fail Problem.decision_raises_value(facts.year)
+    }
+
+    if won.corrected_taxable_value is some(value) and value > won.corrected_market_value {
+      fail Problem.decision_taxable_above_market(facts.year)
+    }
+
+    if count == max_later_decisions { fail Problem.too_many_decisions(facts.year) }
+    count += 1
   }
 }

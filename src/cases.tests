@@ -135,3 +135,46 @@ test "a claim in 2026 reaches back three years, and covers the years since" {
   expect not case.is_refundable(2022)
   expect case.is_refundable(each(2023, 2026, 2027))
 }
+
+test "a decision is only in a later year, which may be after the claim's" {
+  var case = case_of(Appeal { ..appeal, claim_year: 2021 }, [2021, 2022])
+  case.years[1].decision = Decision { corrected_market_value: 300_000 }
+  case.check()
+
+  case.years[0].decision = case.years[1].decision
+  expect case.check() fails :decision_in_appeal_year(2021)
+}
+
+fn check_later(decision: Decision) {
+  var case = case_of(appeal, [2021, 2022, 2023])
+  case.years[2].decision = decision
+  case.check()
+}
+
+test "a decision's values may equal their market values, but not pass them" {
+  check_later(Decision { corrected_market_value: 400_000, corrected_taxable_value: 400_000 })
+  expect check_later(Decision { corrected_market_value: 400_001 }) fails :decision_raises_value(
+    2023
+  )
+
+  too_high = Decision { corrected_market_value: 320_000, corrected_taxable_value: 320_001 }
+  expect check_later(too_high) fails :decision_taxable_above_market(2023)
+}
+
+test "additions may be above a later decision's market value" {
+  var case = case_of(appeal, [2021, 2022])
+  case.years[1].additions = 400_000
+  case.years[1].decision = Decision { corrected_market_value: 0 }
+  case.check()
+}
+
+test "a case may have 100 later decisions, and the 101st is named" {
+  var case = case_of(appeal, List.filled_by(300, at => Year(2021 + at)))
+  decision = Decision { corrected_market_value: 400_000 }
+  for count in 1..=100 { case.years[2 * count].decision = decision }
+  case.check()
+
+  case.years[250].decision = decision
+  case.years[260].decision = decision
+  expect case.check() fails :too_many_decisions(2271)
+}

@@ -239,6 +239,31 @@ test "an appeal that contradicts its year is refused, with the reason" with scen
   })
 }
 
+test "a decision that can't stand is refused, with its year" with scenarios {
+  with_tool(() => {
+    expect_refusal(
+      `"market_value": 400000`,
+      `"market_value": 400000, "decision": {"corrected_market_value": 330000}`,
+      "the decision in 2021 is in the appeal's own year: give its values in the appeal",
+    )
+    expect_refusal(
+      "560000",
+      `560000, "decision": {"corrected_market_value": 560001}`,
+      "the decision in 2024 has a corrected market value above that year's market value",
+    )
+    expect_refusal(
+      "575000",
+      `575000, "decision": {"corrected_market_value": 320000, "corrected_taxable_value": 320001}`,
+      "the decision in 2025 sets a taxable value above its corrected market value",
+    )
+    expect_refusal(
+      "575000",
+      `575000, "decision": {"corrected_taxable_value": 320000}`,
+      `"years[4].decision.corrected_market_value": is needed`,
+    )
+  })
+}
+
 test "a case with no years is refused" with scenarios {
   with_tool(() => {
     years = house.cut_text(`"years":`).1 else panic("the example has years")

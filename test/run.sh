@@ -53,6 +53,21 @@ expect_text out '2: no levy was given for b4-1, nor in 9997 later years.'
 count=$(grep -c 'no levy was given' out)
 [ "$count" = 199980 ] || { echo "expected 199980 missing bodies, but got $count"; exit 1; }
 
+# Gives a decision to each year from 2 to $1, for $100 less than the one before. Year 1 is on line 4.
+with_decisions() {
+  awk -v last="$1" 'NR >= 5 && NR <= last + 3 {
+    sub(/"levies"/, "\"decision\": {\"corrected_market_value\": " (300400 - 100 * NR) "}, &")
+  } { print }' long.json
+}
+
+with_decisions 101 > decided.json
+expect_exit 0 "$PROGRAM" decided.json
+expect_text out 'The refund is $220,000.00.'
+
+with_decisions 102 > too_many.json
+expect_exit 1 "$PROGRAM" too_many.json
+expect_text err 'the decision in 102 is one too many: a case may have 100 after the appeal'
+
 echo '{}' > empty.json
 expect_exit 1 "$PROGRAM" empty.json
 expect_text err '"rules": is needed'
