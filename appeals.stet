@@ -35,6 +35,7 @@ pub type Ending = benefits.Ending
 pub type Cause = benefits.Cause
 pub type Standing = benefits.Standing
 pub type Doubt = doubts.Doubt
+pub type SetValue = doubts.SetValue
 pub type Payment = doubts.Payment
 pub type WholeYear = doubts.WholeYear
 pub type MissingBody = doubts.MissingBody

@@ -1,20 +1,22 @@
 // Finds the signs that a case is incomplete, or was entered wrongly. None of them changes an
 // amount.
 import json { Json }
-import ./amounts { Year }
-import ./cases { Case }
+import ./amounts { Dollars, Year }
+import ./cases { Case, TaxYear }
 import ./reports { RebuiltYear, has_bill_from }
 import ./values { gap_of }
 
 // One entry under "To check".
 pub type Doubt =
-  | payment_differs(Payment)   // a payment isn't the rebuilt original tax
-  | no_levies(WholeYear)       // a refundable year has a gap in taxable value, but no levies
+  | set_value_not_used(SetValue)  // a later decision sets a taxable value, but a lower one stands
+  | payment_differs(Payment)  // a payment isn't the rebuilt original tax
+  | no_levies(WholeYear)  // a refundable year has a gap in taxable value, but no levies
   | year_not_given(WholeYear)  // the case stops short of a refundable year, with a gap still open
   | missing_body(MissingBody)  // a refundable year has a gap and other levies, but not this one
 
 pub Doubt is Json { tag = :member("kind") }
 
+pub data SetValue { year: Year, set_value: Dollars }
 pub data Payment { year: Year, body: Text }
 pub data WholeYear { year: Year }
 
@@ -23,6 +25,7 @@ pub data MissingBody { year: Year, body: Text, later_years: Int }
 
 pub fn Doubt.year(self) -> Year {
   match self {
+    :set_value_not_used(unused) => unused.year
     :payment_differs(payment) => payment.year
     :no_levies(whole) | :year_not_given(whole) => whole.year
     :missing_body(missing) => missing.year
@@ -32,10 +35,20 @@ pub fn Doubt.year(self) -> Year {
 // Says what it takes for each kind to be true of a case and its rebuilt years.
 pub spec fn is_true_of(doubt: Doubt, case: Case, years: [RebuiltYear]) -> Bool {
   match doubt {
+    :set_value_not_used(unused) => is_unused(unused, case.years, years)
     :payment_differs(_) | :no_levies(_) => any rebuilt in years { is_about_bills(doubt, rebuilt) }
     :year_not_given(whole) => years.last() is some(last) and is_not_given(whole.year, case, last)
     :missing_body(missing) => any rebuilt in years { has_bill_from(missing.body, rebuilt.bills) }
       and is_missing_as_said(missing, years.filter(rebuilt => expects_every_body(rebuilt)))
+  }
+}
+
+pub spec fn is_unused(unused: SetValue, given: [TaxYear], years: [RebuiltYear]) -> Bool {
+  any at in 0..min(given.size, years.size) {
+    given[at].year == unused.year
+      and given[at].decision is some(won)
+      and won.corrected_taxable_value == unused.set_value
+      and unused.set_value > years[at].taxable_value.corrected
   }
 }
 
@@ -47,7 +60,7 @@ pub spec fn is_about_bills(doubt: Doubt, rebuilt: RebuiltYear) -> Bool {
       and rebuilt.is_refundable
       and gap_of(rebuilt.taxable_value) > 0
       and rebuilt.bills.size == 0
-    :year_not_given(_) | :missing_body(_) => false
+    :set_value_not_used(_) | :year_not_given(_) | :missing_body(_) => false
   }
 }
 
@@ -76,10 +89,10 @@ pub spec fn has_distinct_bills(rebuilt: RebuiltYear) -> Bool {
   }
 }
 
-// Returns them by year. In each, the payments come first, and then the missing bodies in the order
-// of `bodies`, which is every one that has a levy in the case.
+// Returns them by year. In each, a set value comes first, then the payments, and then the missing
+// bodies in the order of `bodies`, which is every one that has a levy in the case.
 pub fn find_doubts(case: Case, years: [RebuiltYear], bodies: [Text]) -> List<Doubt> {
-  require not years.is_empty()
+  require 1 <= years.size == case.years.size
   proved require every rebuilt in years { has_distinct_bills(rebuilt) }
   proved require every body: Text {
     bodies.has(body) == any rebuilt in years { has_bill_from(body, rebuilt.bills) }
@@ -87,11 +100,35 @@ pub fn find_doubts(case: Case, years: [RebuiltYear], bodies: [Text]) -> List<Dou
 
   claim every doubt: Doubt { result.has(doubt) == is_true_of(doubt, case, years) }
 
-  var found = years.flat_map(rebuilt => doubts_about_bills(rebuilt))
+  var found = unused_set_values(case.years, years)
+  found.append(years.flat_map(rebuilt => doubts_about_bills(rebuilt)))
   expected = years.filter(rebuilt => could_refund(rebuilt) and not rebuilt.bills.is_empty())
   found.append(missing_bodies(expected, bodies))
   found.append(years_not_given(case, years[years.size - 1]))
   found.sort_by(doubt => doubt.year())  // The sort is stable.
+  found
+}
+
+fn unused_set_values(given: [TaxYear], years: [RebuiltYear]) -> List<Doubt> {
+  require given.size == years.size
+
+  claim every doubt: Doubt {
+    result.has(doubt) == (doubt is :set_value_not_used(unused) and is_unused(unused, given, years))
+  }
+
+  var found = List<Doubt>()
+  for at, facts in given {
+    invariant every doubt: Doubt {
+      found.has(doubt)
+        == (doubt is :set_value_not_used(unused) and is_unused(unused, given[..at], years))
+    }
+
+    set_value = facts.decision?.corrected_taxable_value else continue
+    if set_value > years[at].taxable_value.corrected {
+      found.push(:set_value_not_used(SetValue { year: facts.year, set_value }))
+    }
+  }
+
   found
 }
 

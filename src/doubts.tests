@@ -1,5 +1,5 @@
 import ./amounts { Tax }
-import ./cases { Appeal, Levy, Rules, TaxYear }
+import ./cases { Appeal, Decision, Levy, Rules }
 
 fn school(paid: Tax) -> Levy { Levy { body: "School", mills: 10, paid } }
 fn county(paid: Tax) -> Levy { Levy { body: "County", mills: 5, paid } }
@@ -89,4 +89,38 @@ test "additions that equal the market value end the gap, and earlier years still
 test "a year after the claim's can miss a body" {
   expect to_check(case_of(2021, 2021, [[county(2000), fire(400)], [county(2060)]]))
     == [missing(2022, "Fire", later_years: 0)]
+}
+
+test "a set value that isn't used comes first in its year, even one that's too old" {
+  var case = case_of(2021, 2026, [[county(1)], [county(1)]])
+  case.years[1].decision = Decision {
+    corrected_market_value: 470_000,
+    corrected_taxable_value: 309_001,
+  }
+
+  expect to_check(case)[..3] == [
+    :payment_differs(Payment { year: 2021, body: "County" }),
+    :set_value_not_used(SetValue { year: 2022, set_value: 309_001 }),
+    :payment_differs(Payment { year: 2022, body: "County" }),
+  ]
+}
+
+test "a set value that's the year's own, or lower, isn't pointed out" {
+  var case = case_of(2021, 2022, [[county(2000)], [county(2060)]])
+  case.years[1].decision = Decision {
+    corrected_market_value: 470_000,
+    corrected_taxable_value: each(309_000, 308_999),
+  }
+
+  expect to_check(case) == []
+}
+
+test "a gap that a later decision opens again is checked like any other" {
+  var case = case_of(2021, 2024, [[county(2000)], [], []])
+  case.years[1].sale = :resetting
+  expect to_check(case) == []
+
+  case.years[2].decision = Decision { corrected_market_value: 400_000 }
+  expect to_check(case)
+    == [:no_levies(WholeYear { year: 2023 }), :year_not_given(WholeYear { year: 2024 })]
 }

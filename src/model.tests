@@ -295,6 +295,13 @@ fn model_to_check(case: Case) -> List<Pointed> {
 
   var found = List<Pointed>()
   for at, facts in case.years {
+    stands = model_corrected(case, at)
+    if facts.decision?.corrected_taxable_value is some(decided) and decided > stands {
+      words = "the decision sets the taxable value at ${decided.with_commas()}, "
+        + "but it's already ${stands.with_commas()}"
+      found.push(pointed("set_value_not_used", facts.year, ",\"set_value\":{decided}", words))
+    }
+
     for levy in facts.levies {
       billed = Usd.units(model_cents(model_original(case, at), levy))
       if levy.paid == billed { continue }

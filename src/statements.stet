@@ -4,7 +4,7 @@ import unicode
 import ./amounts { Usd, Year }
 import ./benefits { Benefit }
 import ./bills { Bill, Saving }
-import ./doubts { MissingBody, Payment }
+import ./doubts { MissingBody, Payment, SetValue }
 import ./reports { RebuiltYear, Report }
 
 pub fn statement(report: Report) -> Text {
@@ -106,6 +106,7 @@ fn doubt_lines(report: Report) -> Text {
   var text = ""
   for doubt in report.to_check {
     text.add(match doubt {
+      :set_value_not_used(unused) => set_value_line(unused, report.years)
       :payment_differs(payment) => payment_line(
         payment.year,
         bills_by_payment.get(payment) else panic("a payment that's pointed out has a bill"),
@@ -118,6 +119,13 @@ fn doubt_lines(report: Report) -> Text {
   }
 
   text
+}
+
+fn set_value_line(unused: SetValue, years: [RebuiltYear]) -> Text {
+  rebuilt = years.first_where(each => each.year == unused.year)
+    else panic("a decision that's pointed out has a year")
+  "{unused.year}: the decision sets the taxable value at ${unused.set_value.with_commas()}, "
+    + "but it's already ${rebuilt.taxable_value.corrected.with_commas()}.\n"
 }
 
 // A year may have too many bills to search them for each payment.
