@@ -7,6 +7,7 @@ import ./src/amounts
 import ./src/benefits
 import ./src/bills
 import ./src/cases
+import ./src/decisions
 import ./src/doubts
 import ./src/reports
 import ./src/values
@@ -30,6 +31,7 @@ pub type RebuiltYear = reports.RebuiltYear
 pub type Values = values.Values
 pub type Bill = bills.Bill
 pub type Saving = bills.Saving
+pub type DecisionShare = decisions.DecisionShare
 pub type Benefit = benefits.Benefit
 pub type Ending = benefits.Ending
 pub type Cause = benefits.Cause

@@ -23,10 +23,11 @@ pub type Cause =
 // The gap, in dollars of taxable value, in the last year that was given.
 pub data Standing { year: Year, gap: Int }
 
-pub fn find_benefit(years: [TaxYear], history: [Values]) -> Benefit {
+// The market values of decisions after the year `through` are left out, as they are from `history`.
+pub fn find_benefit(years: [TaxYear], history: [Values], through: Year) -> Benefit {
   require 1 <= history.size == years.size
 
-  claim describes(result, years, history)
+  claim describes(result, years, history, through)
 
   // A later decision can open a gap again, so only the last one counts.
   last = history.find_last_where(each => each.gap() != 0) else return :never_began
@@ -35,18 +36,19 @@ pub fn find_benefit(years: [TaxYear], history: [Values]) -> Benefit {
   }
 
   closed = last + 1
-  :ends(Ending { year: years[closed].year, cause: cause_of_ending(years[closed], history[closed]) })
+  cause = cause_of_ending(years[closed], history[closed], through)
+  :ends(Ending { year: years[closed].year, cause })
 }
 
 // Says that a Benefit names the year after the last with a gap, and its cause, or else why there's
 // no such year.
-pub spec fn describes(benefit: Benefit, years: [TaxYear], history: [Values]) -> Bool {
+pub spec fn describes(benefit: Benefit, years: [TaxYear], history: [Values], through: Int) -> Bool {
   match benefit {
     :never_began => every each in history { gap_of(each) == 0 }
     :ends(ending) => any at in 1..history.size {
       years[at].year == ending.year
         and gap_of(history[at - 1]) != 0
-        and is_cause(ending.cause, years[at], history[at])
+        and is_cause(ending.cause, years[at], history[at], through)
         and every later in at..history.size { gap_of(history[later]) == 0 }
     }
     :continues(standing) => standing.year == years[years.size - 1].year
@@ -56,8 +58,8 @@ pub spec fn describes(benefit: Benefit, years: [TaxYear], history: [Values]) -> 
 }
 
 // Exactly one cause fits a year in which the two values are equal.
-pub spec fn is_cause(cause: Cause, facts: TaxYear, met: Values) -> Bool {
-  market_value = if facts.decision is some(won) {
+pub spec fn is_cause(cause: Cause, facts: TaxYear, met: Values, through: Int) -> Bool {
+  market_value = if facts.year <= through and facts.decision is some(won) {
     won.corrected_market_value
   } else {
     facts.market_value
@@ -70,7 +72,7 @@ pub spec fn is_cause(cause: Cause, facts: TaxYear, met: Values) -> Bool {
   }
 }
 
-fn cause_of_ending(facts: TaxYear, met: Values) -> Cause {
+fn cause_of_ending(facts: TaxYear, met: Values, through: Year) -> Cause {
   if facts.resets() { return :sale }
-  if met.corrected == facts.decided_market_value() { :market_value } else { :rounding }
+  if met.corrected == facts.market_value_through(through) { :market_value } else { :rounding }
 }

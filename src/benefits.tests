@@ -14,7 +14,7 @@ fn benefit_of(corrected_market_value: Dollars, later: [TaxYear]) -> Benefit {
     years: [TaxYear { year: 2021, market_value: 400_000 }] + later,
   }
 
-  find_benefit(case.years, values.carry_forward(case))
+  find_benefit(case.years, values.carry_forward(case), case.last_year())
 }
 
 const rising = TaxYear { year: 2022, market_value: 500_000 }

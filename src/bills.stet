@@ -19,6 +19,14 @@ pub fn Saving.plus(self, other: Saving) -> Saving? {
   }
 }
 
+pub fn Saving.minus(self, other: Saving) -> Saving {
+  Saving {
+    refund: @refund - other.refund,
+    unpaid: @unpaid - other.unpaid,
+    too_old: @too_old - other.too_old,
+  }
+}
+
 pub data Bill { body: Text, original_tax: Tax, corrected_tax: Tax, paid: Tax, saving: Saving }
 
 // A payment that isn't the rebuilt bill may mean that a rate or an exemption was given wrongly.
@@ -32,17 +40,24 @@ pub fn rebuild_bill(levy: Levy, values: Values, is_refundable: Bool) -> Bill {
 
   original_tax = tax_on(values.original, levy)
   corrected_tax = tax_on(values.corrected, levy)
+  saving = split_saving(original_tax, corrected_tax, levy.paid, is_refundable)
+  Bill { body: levy.body, original_tax, corrected_tax, paid: levy.paid, saving }
+}
+
+// Returns just the saving of the bill that `rebuild_bill` would.
+pub fn saving_on(levy: Levy, values: Values, is_refundable: Bool) -> Saving {
+  require values.corrected <= values.original
+
+  original_tax = tax_on(values.original, levy)
+  split_saving(original_tax, tax_on(values.corrected, levy), levy.paid, is_refundable)
+}
+
+fn split_saving(original_tax: Tax, corrected_tax: Tax, paid: Tax, is_refundable: Bool) -> Saving {
   saved = original_tax - corrected_tax
 
   // A payment goes to the corrected tax first. What's above the original tax isn't the appeal's.
-  refund = min(max(levy.paid - corrected_tax, 0), saved)
-  saving = if is_refundable {
-    Saving { refund, unpaid: saved - refund }
-  } else {
-    Saving { too_old: saved }
-  }
-
-  Bill { body: levy.body, original_tax, corrected_tax, paid: levy.paid, saving }
+  refund = min(max(paid - corrected_tax, 0), saved)
+  if is_refundable { Saving { refund, unpaid: saved - refund } } else { Saving { too_old: saved } }
 }
 
 // Says that a bill has the levy's tax on each value, and refunds all that it should.

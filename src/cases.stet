@@ -15,6 +15,12 @@ pub fn Case.is_refundable(self, year: Year) -> Bool {
   year >= @appeal.claim_year - @rules.refund_years
 }
 
+pub fn Case.last_year(self) -> Year {
+  require not @years.is_empty()
+
+  @years[@years.size - 1].year
+}
+
 pub data Rules {
   cap_percent: Share,       // the most that taxable value may rise in a year
   refund_years: YearCount,  // how many years before the claim's can still be refunded
@@ -50,9 +56,14 @@ pub data TaxYear {
 
 pub fn TaxYear.resets(self) -> Bool { @sale is some(:resetting) }
 
-// The market value of a year after the appeal's, once any decision is made.
-pub fn TaxYear.decided_market_value(self) -> Dollars {
-  @decision?.corrected_market_value else @market_value
+// This year's decision, if those after the year `through` are left out.
+pub fn TaxYear.decision_through(self, through: Int) -> Decision? {
+  if @year <= through { @decision } else { none }
+}
+
+// The market value of a year after the appeal's, as those decisions leave it.
+pub fn TaxYear.market_value_through(self, through: Int) -> Dollars {
+  @decision_through(through)?.corrected_market_value else @market_value
 }
 
 pub type BodyName = Text where not names.is_blank(it), "can't be blank"

@@ -51,7 +51,9 @@ test "a report's JSON names, for a case with the fields that the example lacks" 
   expected = `{"years":[{"year":2021,"market_value":3000,`
     + `"taxable_value":{"original":4000,"corrected":2000},"is_refundable":true,`
     + `"bills":[{"body":"City","original_tax":35.00,"corrected_tax":17.50,"paid":30.00,`
-    + `"saving":SAVING}],"total":SAVING}],"bodies":{"City":SAVING},"total":SAVING,`
+    + `"saving":SAVING}],"total":SAVING}],"bodies":{"City":SAVING},`
+    + `"decisions":[{"year":2021,"saving":SAVING,`
+    + `"benefit":{"status":"continues","year":2021,"gap":2000}}],"total":SAVING,`
     + `"benefit":{"status":"continues","year":2021,"gap":2000},`
     + `"to_check":[{"kind":"payment_differs","year":2021,"body":"City"}]}`
   expect compact_report(case) == expected.replace("SAVING", saving)

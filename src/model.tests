@@ -259,6 +259,66 @@ test "a report matches the model" (drawn: Drawn) {
   for property in Property.all { expect_model_report(case_of(drawn, property)) }
 }
 
+// The case without its decisions from the year at `first` on. The appeal stays.
+fn without_decisions(case: Case, first: Size) -> Case {
+  var shorter = copy case
+  for edit facts in shorter.years[first..] { facts.decision = none }
+  shorter
+}
+
+// The total's cents, if `taxable` has each year's corrected value.
+fn model_total(case: Case, taxable: [Int]) -> (Int, Int, Int) {
+  var parts = List<(Int, Int, Int)>()
+  for at, facts in case.years {
+    original = model_original(case, at)
+    is_too_old = not is_in_time(case, facts.year)
+    for levy in facts.levies {
+      parts.push(model_saving(levy, original, taxable[at], is_too_old))
+    }
+  }
+
+  added(parts)
+}
+
+fn expect_model_shares(case: Case) {
+  count = case.years.size
+  var expected = List<(Int, (Int, Int, Int), Benefit)>()
+  var before = List.filled_by(count, at => model_original(case, at))
+  for position, facts in case.years {
+    if facts.year != case.appeal.year and facts.decision is none { continue }
+    so_far = without_decisions(case, position + 1)
+    after = List.filled_by(count, at => model_corrected(so_far, at))
+    (more, less) = (model_total(case, after), model_total(case, before))
+    benefit = model_benefit(so_far, List.filled_by(count, at => (before[at], after[at])))
+    expected.push((facts.year, (more.0 - less.0, more.1 - less.1, more.2 - less.2), benefit))
+    before = after
+  }
+
+  report = reports.rebuild(case)
+  expect report.decisions.map(share => (Int(share.year), cents(share.saving), share.benefit))
+    == expected
+
+  parts = report.decisions.map(share => cents(share.saving))
+  expect added(parts) == cents(report.total)
+  expect parts.all(part => part.0 >= 0 and part.1 >= 0 and part.2 >= 0)
+}
+
+test "each decision's share matches the model, and they add up" (drawn: Drawn) {
+  for property in Property.all { expect_model_shares(case_of(drawn, property)) }
+}
+
+test "winning later years changes no earlier year, and no earlier share" (drawn: Drawn) {
+  for property in Property.all {
+    case = case_of(drawn, property)
+    report = reports.rebuild(case)
+    for first in 1..case.years.size {
+      earlier = reports.rebuild(without_decisions(case, first))
+      expect report.years[..first] == earlier.years[..first]
+      expect report.decisions[..earlier.decisions.size] == earlier.decisions
+    }
+  }
+}
+
 // One thing to check, as the JSON has it and as the statement words it.
 data Pointed { entry: Text, line: Text }
 

@@ -6,7 +6,7 @@ pub spec fn follows_the_rules(case: Case, report: Report) -> Bool {
   history = report.years.map(rebuilt => rebuilt.taxable_value)
   history.size == case.years.size
     and values.is_carried(case, history)
-    and benefits.describes(report.benefit, case.years, history)
+    and benefits.describes(report.benefit, case.years, history, case.years[history.size - 1].year)
     and every at in 0..history.size {
       is_year_for(case, case.years[at], history[at], report.years[at])
     }

@@ -6,13 +6,15 @@ import ./amounts { Dollars, Year }
 import ./benefits { Benefit, Ending }
 import ./bills { Bill, Saving, is_bill_for, is_fair }
 import ./cases { Case, Problem, TaxYear, has_problem, is_sound }
+import ./decisions { DecisionShare }
 import ./doubts { Doubt }
 import ./names
 import ./values { Values, gap_of }
 
 pub data Report {
   years: List<RebuiltYear>,
-  bodies: Map<Text, Saving>,  // each taxing body's total, in the order that they first appear
+  bodies: Map<Text, Saving>,       // each taxing body's total, in the order that they first appear
+  decisions: List<DecisionShare>,  // the appeal's share, and then each later decision's
   total: Saving,
   benefit: Benefit,
   to_check: List<Doubt>,  // until these are looked into, the refund may be wrong
@@ -79,9 +81,10 @@ pub fn rebuild(case: Case) -> Report {
   prove years.map(each => each.taxable_value) == history
   bodies = totals_by_body(years)
   proof only_levies_are_billed(case, history, years)
-  benefit = benefits.find_benefit(case.years, history)
+  shares = decisions.find_shares(case)
+  benefit = benefits.find_benefit(case.years, history, case.last_year())
   to_check = doubts.find_doubts(case, years, bodies.keys())
-  Report { years, bodies, total, benefit, to_check }
+  Report { years, bodies, decisions: shares, total, benefit, to_check }
 }
 
 fn rebuild_year(case: Case, facts: TaxYear, taxable_value: Values) -> RebuiltYear {
@@ -108,7 +111,7 @@ fn rebuild_year(case: Case, facts: TaxYear, taxable_value: Values) -> RebuiltYea
   market_value = if is_appealed {
     case.appeal.corrected_market_value
   } else {
-    facts.decided_market_value()
+    facts.market_value_through(facts.year)
   }
 
   RebuiltYear {

@@ -18,7 +18,13 @@ pub fn carry_forward(case: Case) -> List<Values> {
   claim if succeeds { result.size == case.years.size and is_carried(case, result) }
 
   case.check()
-  var values = appealed_values(case.appeal)
+  carry_through(case, case.last_year())
+}
+
+// The same, for a case that has been checked, and without any decision after the year `through`.
+// That may be before the appeal's year, and then nothing is corrected.
+pub fn carry_through(case: Case, through: Int) -> List<Values> {
+  var values = appealed_values(case.appeal, through)
   var history: List<Values> = [values]
   for at in 1..case.years.size {
     invariant history.size == at and values == history[at - 1] and is_carried(case, history)
@@ -26,7 +32,10 @@ pub fn carry_forward(case: Case) -> List<Values> {
     facts = case.years[at]
     values = Values {
       original: next_value(case.rules, values.original, facts),
-      corrected: lowered(next_value(case.rules, values.corrected, facts), facts.decision),
+      corrected: lowered(
+        next_value(case.rules, values.corrected, facts),
+        facts.decision_through(through),
+      ),
     }
 
     history.push(values)
@@ -74,8 +83,10 @@ pub proof fn carried_history_is_safe(case: Case, history: [Values]) {
 
 // The roll's value already has that year's cap, additions and reset in it. So unless the decision
 // sets a taxable value, the appeal only lowers the ceiling.
-fn appealed_values(appeal: Appeal) -> Values {
+fn appealed_values(appeal: Appeal, through: Int) -> Values {
   original = appeal.original_taxable_value
+  if through < appeal.year { return Values { original, corrected: original } }
+
   corrected = appeal.corrected_taxable_value else min(original, appeal.corrected_market_value)
   Values { original, corrected }
 }
