@@ -22,6 +22,29 @@ test "the example's statement, from a file or from standard input" with scenario
   })
 }
 
+const settlement: Str = embed "../examples/settlement.json"
+const settlement_statement: Str = embed "../examples/settlement.txt"
+
+test "a settlement of six years has a table of what each decision adds" with scenarios {
+  with_tool(() => {
+    expect run_command("", input: settlement) == CommandResult { stdout: settlement_statement }
+  })
+}
+
+const resold: Str = embed "golden/resold.json"
+const resold_statement: Str = embed "golden/resold.txt"
+
+test "the statement for a decision in the year of a resetting sale" {
+  expect answer(resold, as_json: false) == resold_statement
+}
+
+const reopened: Str = embed "golden/reopened.json"
+const reopened_statement: Str = embed "golden/reopened.txt"
+
+test "the statement for a decision that's worth nothing, and one that opens the gap again" {
+  expect answer(reopened, as_json: false) == reopened_statement
+}
+
 test "the example's report, as JSON" with scenarios {
   with_tool(() => {
     printed = run_command("--json house.json")

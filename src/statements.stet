@@ -15,6 +15,10 @@ pub fn statement(report: Report) -> Text {
     "Refunds by taxing body\n{body_table(report)}",
   ]
 
+  if report.decisions.size > 1 {
+    sections.push("Refunds by decision\n{decision_table(report)}")
+  }
+
   if not report.to_check.is_empty() { sections.push("To check\n{doubt_lines(report)}") }
   sections.join("\n")
 }
@@ -82,6 +86,24 @@ fn body_table(report: Report) -> Text {
   for body, total in report.bodies { rows.append(body_rows([], body, saving_cells(total))) }
   rows.push(["Total"] + saving_cells(report.total))
   aligned(rows, label_columns: 1)
+}
+
+fn decision_table(report: Report) -> Text {
+  var rows: List<List<Text>> = [["Year", "Runs out", "Refund", "Unpaid", "Too old"]]
+  for share in report.decisions {
+    rows.push(["{share.year}", runs_out(share.benefit)] + saving_cells(share.saving))
+  }
+
+  rows.push(["Total", ""] + saving_cells(report.total))
+  aligned(rows, label_columns: 2)
+}
+
+fn runs_out(benefit: Benefit) -> Text {
+  match benefit {
+    :never_began => "never began"
+    :ends(ending) => "{ending.year}"
+    :continues(_) => "not yet"
+  }
 }
 
 // Every row is padded to its table's widest, so one long name mustn't make a wide row.

@@ -63,6 +63,7 @@ with_decisions() {
 with_decisions 101 > decided.json
 expect_exit 0 "$PROGRAM" decided.json
 expect_text out 'The refund is $220,000.00.'
+expect_text out '101    not yet       200.00    0.00      197,780.00'
 
 with_decisions 102 > too_many.json
 expect_exit 1 "$PROGRAM" too_many.json
