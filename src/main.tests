@@ -61,6 +61,20 @@ test "the example's report, as JSON" with scenarios {
   })
 }
 
+const too_old: Str = embed "golden/too_old.json"
+const too_old_report: Str = embed "golden/too_old.report.json"
+
+test "the JSON for a decision that's too old, and still passes its value on" {
+  expect answer(too_old, as_json: true) == too_old_report
+}
+
+const set_values: Str = embed "golden/set_values.json"
+const set_values_report: Str = embed "golden/set_values.report.json"
+
+test "the JSON for two decisions that set the taxable value, one of them in vain" {
+  expect answer(set_values, as_json: true) == set_values_report
+}
+
 fn compact_report(input: Str) -> Text { answer(input, as_json: true).words().list().join("") }
 
 // Reading a report back as a Report wouldn't notice that a name had changed.
