@@ -128,13 +128,18 @@ pub Problem is Shown {
 
 // Says that a case has every year from the appeal's, and doesn't contradict itself.
 pub spec fn is_sound(case: Case) -> Bool {
-  case.years.size > 0
-    and every at in 0..case.years.size { case.years[at].year == case.appeal.year + at }
+  can_be_carried(case)
     and every facts in case.years { has_distinct_bodies(facts.levies) }
-    and is_sound_appeal(case.appeal, case.years[0])
     and spells_bodies_one_way(case.years)
     and names_no_total(case.years)
     and every facts in case.years { facts.additions <= facts.market_value }
+}
+
+// The part of that which is about the years and the decisions, and which the values rest on.
+pub spec fn can_be_carried(case: Case) -> Bool {
+  case.years.size > 0
+    and every at in 0..case.years.size { case.years[at].year == case.appeal.year + at }
+    and is_sound_appeal(case.appeal, case.years[0])
     and has_sound_decisions(case.years)
 }
 

@@ -103,8 +103,10 @@ pub fn find_doubts(case: Case, years: [RebuiltYear], bodies: [Text]) -> List<Dou
   var found = unused_set_values(case.years, years)
   found.append(years.flat_map(rebuilt => doubts_about_bills(rebuilt)))
   expected = years.filter(rebuilt => could_refund(rebuilt) and not rebuilt.bills.is_empty())
+  prove expected == years.filter(rebuilt => expects_every_body(rebuilt))
   found.append(missing_bodies(expected, bodies))
   found.append(years_not_given(case, years[years.size - 1]))
+  prove every doubt: Doubt { found.has(doubt) == is_true_of(doubt, case, years) }
   found.sort_by(doubt => doubt.year())  // The sort is stable.
   found
 }

@@ -4,9 +4,10 @@ part of reports
 // The report has the values, the bills and the benefit that the rules give for the case.
 pub spec fn follows_the_rules(case: Case, report: Report) -> Bool {
   history = report.years.map(rebuilt => rebuilt.taxable_value)
+  last_year = case.appeal.year + case.years.size - 1
   history.size == case.years.size
-    and values.is_carried(case, history)
-    and benefits.describes(report.benefit, case.years, history, case.years[history.size - 1].year)
+    and values.is_carried(case, last_year, history)
+    and benefits.describes(report.benefit, case.years, history, last_year)
     and every at in 0..history.size {
       is_year_for(case, case.years[at], history[at], report.years[at])
     }
@@ -23,6 +24,8 @@ pub spec fn is_year_for(
     and rebuilt.market_value
       == if facts.year == case.appeal.year {
         case.appeal.corrected_market_value
+      } else if facts.decision is some(won) {
+        won.corrected_market_value
       } else {
         facts.market_value
       }
@@ -51,15 +54,21 @@ pub spec fn rests_on_possible_values(case: Case) -> Bool {
           and appeal.corrected_market_value <= facts.market_value
           and (appeal.corrected_taxable_value else 0) <= appeal.corrected_market_value
       }
+      and if facts.decision is some(won) {
+        (won.corrected_taxable_value else 0) <= won.corrected_market_value <= facts.market_value
+      }
   }
 }
 
-// From a reset on, the appeal changes no value and saves nothing, whatever was paid. A reset in the
-// appeal's own year doesn't count, since it's the reset value that was appealed.
+// From a reset until the next decision, no value is changed and nothing is saved, whatever was
+// paid. A reset in the appeal's own year doesn't count, since it's the reset value that was
+// appealed.
 pub spec fn stops_at_resets(case: Case, years: [RebuiltYear]) -> Bool {
   years.size == case.years.size and every sold in 1..years.size {
     if case.years[sold].sale == :resetting {
-      every at in sold..years.size { is_untouched(years[at]) }
+      every at in sold..years.size {
+        if values.has_no_decision(case.years, sold, at) { is_untouched(years[at]) }
+      }
     }
   }
 }
@@ -99,13 +108,28 @@ pub spec fn rounds_away(gap: Int, facts: TaxYear) -> Bool {
   facts.inflation_percent is some(rate) and rate < 0 and gap * (1_000_000 + rate.units) < 1_000_000
 }
 
-// A year has a gap just if the benefit is said to last through it, so the values never part again.
+// The benefit is said to last through each year that has a gap, and no longer than the last of
+// them.
 pub spec fn lasts_as_said(report: Report) -> Bool {
   every rebuilt in report.years {
-    (gap_of(rebuilt.taxable_value) > 0) == match report.benefit {
-      :never_began => false
-      :ends(ending) => rebuilt.year < ending.year
-      :continues(_) => true
+    has_gap = gap_of(rebuilt.taxable_value) > 0
+    match report.benefit {
+      :never_began => not has_gap
+      :ends(ending) => if has_gap {
+        rebuilt.year < ending.year
+      } else {
+        rebuilt.year + 1 != ending.year
+      }
+      :continues(standing) => has_gap or rebuilt.year < standing.year
+    }
+  }
+}
+
+// Once the two values meet, they part again only in a year that has a decision.
+pub spec fn parts_only_at_decisions(case: Case, years: [RebuiltYear]) -> Bool {
+  years.size == case.years.size and every at in 1..years.size {
+    if gap_of(years[at - 1].taxable_value) == 0 and gap_of(years[at].taxable_value) != 0 {
+      case.years[at].decision is not none
     }
   }
 }
@@ -244,13 +268,13 @@ pub const levies_that_always_fit = 92_233
 
 pub spec fn levy_count(years: [TaxYear]) -> Int { years.sum(facts => facts.levies.size) }
 
-spec fn could_come_from(total: Saving, levies: Int) -> Bool {
+pub spec fn could_come_from(total: Saving, levies: Int) -> Bool {
   has_no_debt(total)
     and total.refund.units + total.unpaid.units + total.too_old.units
       <= levies * 100_000_000_000_000
 }
 
-spec fn has_no_debt(saving: Saving) -> Bool {
+pub spec fn has_no_debt(saving: Saving) -> Bool {
   saving.refund >= 0 and saving.unpaid >= 0 and saving.too_old >= 0
 }
 

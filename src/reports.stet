@@ -53,6 +53,7 @@ pub fn rebuild(case: Case) -> Report {
   claim if succeeds { harms_nobody(result.years) }
   claim if succeeds { blames_rounding_truly(case, result) }
   claim if succeeds { lasts_as_said(result) }
+  claim if succeeds { parts_only_at_decisions(case, result.years) }
   claim if succeeds { adds_up(result) }
   claim if succeeds { lists_who_billed(result.bodies, result.years) }
   claim if succeeds { result.bodies.keys() == bodies_in_order(result.years) }
@@ -62,7 +63,7 @@ pub fn rebuild(case: Case) -> Report {
   claim if succeeds { points_out_just_what_is_true(case, result) }
 
   history = values.carry_forward(case)
-  proof values.carried_history_is_safe(case, history)
+  proof values.carried_history_is_safe(case, case.last_year(), history)
 
   var years = List<RebuiltYear>(), total = Saving {}
   for at, facts in case.years {

@@ -1,6 +1,8 @@
 // Carries taxable value from year to year, both as it was assessed and as the decisions correct it.
 import ./amounts { Change, Dollars, whole_percent }
-import ./cases { Appeal, Case, Decision, Problem, Rules, TaxYear, has_problem, is_sound }
+import ./cases {
+  Appeal, Case, Decision, Problem, Rules, TaxYear, can_be_carried, has_problem, is_sound,
+}
 
 // One year's taxable value, before exemptions: without the decisions, and with them.
 pub data Values { original: Dollars, corrected: Dollars }
@@ -15,7 +17,9 @@ pub spec fn gap_of(values: Values) -> Int { values.original - values.corrected }
 pub fn carry_forward(case: Case) -> List<Values> {
   claim succeeds == is_sound(case)
   claim if fails Problem(problem) { has_problem(case, problem) }
-  claim if succeeds { result.size == case.years.size and is_carried(case, result) }
+  claim if succeeds {
+    result.size == case.years.size and is_carried(case, case.appeal.year + result.size - 1, result)
+  }
 
   case.check()
   carry_through(case, case.last_year())
@@ -24,10 +28,16 @@ pub fn carry_forward(case: Case) -> List<Values> {
 // The same, for a case that has been checked, and without any decision after the year `through`.
 // That may be before the appeal's year, and then nothing is corrected.
 pub fn carry_through(case: Case, through: Int) -> List<Values> {
+  proved require can_be_carried(case)
+
+  claim result.size == case.years.size and is_carried(case, through, result)
+
   var values = appealed_values(case.appeal, through)
   var history: List<Values> = [values]
   for at in 1..case.years.size {
-    invariant history.size == at and values == history[at - 1] and is_carried(case, history)
+    invariant history.size == at
+      and values == history[at - 1]
+      and is_carried(case, through, history)
 
     facts = case.years[at]
     values = Values {
@@ -44,41 +54,65 @@ pub fn carry_through(case: Case, through: Int) -> List<Values> {
   history
 }
 
-// Says that a history starts with what the appeal decided, and then follows the rules each year.
-pub spec fn is_carried(case: Case, history: [Values]) -> Bool {
+// Says that a history starts with what the appeal decided, and then follows the rules each year,
+// with the decisions up to the year `through`.
+pub spec fn is_carried(case: Case, through: Int, history: [Values]) -> Bool {
   1 <= history.size <= case.years.size
     and history[0].original == case.appeal.original_taxable_value
-    and history[0].corrected
-      == (case.appeal.corrected_taxable_value
-        else min(case.appeal.original_taxable_value, case.appeal.corrected_market_value))
+    and history[0].corrected == first_value(case.appeal, through)
     and every at in 1..history.size {
-      follows(case.rules, history[at - 1].original, case.years[at], history[at].original)
-        and follows(case.rules, history[at - 1].corrected, case.years[at], history[at].corrected)
+      facts = case.years[at]
+      (last, this) = (history[at - 1], history[at])
+      follows(case.rules, last.original, facts, facts.market_value, this.original)
+        and follows(case.rules, last.corrected, facts, ceiling_of(facts, through), this.corrected)
     }
 }
 
+pub spec fn first_value(appeal: Appeal, through: Int) -> Int {
+  if through < appeal.year { return appeal.original_taxable_value }
+  appeal.corrected_taxable_value
+    else min(appeal.original_taxable_value, appeal.corrected_market_value)
+}
+
+// The most that a later year's corrected value may be: its market value, and whatever is decided.
+pub spec fn ceiling_of(facts: TaxYear, through: Int) -> Int {
+  if facts.year > through { return facts.market_value }
+  won = facts.decision else return facts.market_value
+  decided = min(won.corrected_market_value, won.corrected_taxable_value else facts.market_value)
+  min(facts.market_value, decided)
+}
+
 // What an owner can count on in any history that follows the rules.
-pub proof fn carried_history_is_safe(case: Case, history: [Values]) {
-  require is_sound(case), is_carried(case, history)
+pub proof fn carried_history_is_safe(case: Case, through: Int, history: [Values]) {
+  require can_be_carried(case), is_carried(case, through, history)
 
   claim every at in 0..history.size {
     history[at].corrected <= history[at].original <= case.years[at].market_value
   }
 
-  // A gap that has closed never opens again.
-  claim every at in 0..history.size {
-    every later in at..history.size {
-      if gap_of(history[at]) == 0 { gap_of(history[later]) == 0 }
-    }
+  // Only a decision opens a gap that has closed.
+  claim every at in 1..history.size {
+    if case.years[at].decision is none and gap_of(history[at - 1]) == 0 { gap_of(history[at]) == 0 }
   }
 
-  claim every at in 1..history.size {
-    if case.years[at].sale == :resetting { gap_of(history[at]) == 0 }
+  claim every sold in 1..history.size {
+    every at in sold..history.size {
+      if case.years[sold].sale == :resetting and has_no_decision(case.years, sold, at) {
+        gap_of(history[at]) == 0
+      }
+    }
   }
 
   // By induction on the years: a value that starts no higher than another ends no higher.
   last = history.size - 1
-  if last > 0 { carried_history_is_safe(case, history[..last]) }
+  if last > 0 { carried_history_is_safe(case, through, history[..last]) }
+}
+
+// Says that no year from the one at `first` to the one at `last` has a decision.
+pub spec fn has_no_decision(years: [TaxYear], first: Int, last: Int) -> Bool {
+  every at in 0..years.size {
+    if first <= at <= last { years[at].decision is none }
+  }
 }
 
 // The roll's value already has that year's cap, additions and reset in it. So unless the decision
@@ -100,19 +134,19 @@ fn lowered(value: Dollars, decision: Decision?) -> Dollars {
 
 // Returns this year's taxable value, given last year's, before any decision.
 pub fn next_value(rules: Rules, previous: Dollars, facts: TaxYear) -> Dollars {
-  claim follows(rules, previous, facts, result)
+  claim follows(rules, previous, facts, facts.market_value, result)
 
   if facts.resets() { return facts.market_value }
   min(capped_value(rules, previous, facts), facts.market_value)
 }
 
-// Says that a value is the market value after a reset, and otherwise is the highest that neither
-// breaks the cap nor passes the market value.
-pub spec fn follows(rules: Rules, previous: Int, facts: TaxYear, value: Int) -> Bool {
-  if facts.sale == :resetting { return value == facts.market_value }
-  value <= facts.market_value
+// Says that a value is the ceiling after a reset, and otherwise is the highest that neither breaks
+// the cap nor passes the ceiling. That's the market value, unless a decision lowers it.
+pub spec fn follows(rules: Rules, previous: Int, facts: TaxYear, ceiling: Int, value: Int) -> Bool {
+  if facts.sale == :resetting { return value == ceiling }
+  value <= ceiling
     and is_within_cap(rules, previous, facts, value)
-    and (value == facts.market_value or not is_within_cap(rules, previous, facts, value + 1))
+    and (value == ceiling or not is_within_cap(rules, previous, facts, value + 1))
 }
 
 // Says that a value, without this year's additions, has risen by no more than the cap, and by no
