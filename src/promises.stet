@@ -145,6 +145,70 @@ pub spec fn adds_up(report: Report) -> Bool {
     and is_total(report.total, report.bodies.values())
 }
 
+// So do the decisions' shares, and no part of one is negative.
+pub spec fn shares_add_up(report: Report) -> Bool {
+  is_total(report.total, report.decisions.map(share => share.saving))
+    and every share in report.decisions { has_no_debt(share.saving) }
+}
+
+// The shares are worked out without the bills, so this shows that both come to the same total.
+proof fn total_is_through_last_year(
+  case: Case,
+  history: [Values],
+  years: [RebuiltYear],
+  total: Saving,
+) {
+  spec through = case.appeal.year + case.years.size - 1
+
+  require cases.can_be_carried(case), values.is_carried(case, through, history)
+  require years.size == history.size == case.years.size
+  require every at in 0..years.size {
+    is_year_for(case, case.years[at], history[at], years[at]) and is_settled(years[at])
+  }
+
+  require is_total(total, years.map(rebuilt => rebuilt.total))
+
+  claim total.refund.units == decisions.cents_through(case, through, :refund)
+  claim total.unpaid.units == decisions.cents_through(case, through, :unpaid)
+  claim total.too_old.units == decisions.cents_through(case, through, :too_old)
+
+  values.carried_history_is_unique(case, through, history)
+  prove every at in 0..years.size {
+    every part: SavingPart {
+      cents_of(part, years[at].total) == decisions.cents_in_year(case, through, part, at)
+    }
+  } by {
+    year_total_is_on_levies(case, case.years[at], history[at], years[at])
+  }
+}
+
+proof fn year_total_is_on_levies(
+  case: Case,
+  facts: TaxYear,
+  taxable: Values,
+  rebuilt: RebuiltYear,
+) {
+  require is_year_for(case, facts, taxable, rebuilt), is_settled(rebuilt)
+
+  claim every part: SavingPart {
+    cents_of(part, rebuilt.total) == decisions.cents_on(
+      facts.levies, taxable.original, taxable.corrected, rebuilt.is_refundable, part,
+    )
+  }
+
+  prove every part: SavingPart {
+    every at in 0..facts.levies.size {
+      cents_of(part, rebuilt.bills[at].saving) == decisions.cents_saved(
+        facts.levies[at],
+        taxable.original,
+        taxable.corrected,
+        rebuilt.is_refundable,
+        part,
+      )
+    }
+  }
+}
+
 spec fn is_settled(rebuilt: RebuiltYear) -> Bool {
   has_no_debt(rebuilt.total)
     and is_total(rebuilt.total, rebuilt.bills.map(bill => bill.saving))

@@ -55,6 +55,8 @@ pub fn rebuild(case: Case) -> Report {
   claim if succeeds { lasts_as_said(result) }
   claim if succeeds { parts_only_at_decisions(case, result.years) }
   claim if succeeds { adds_up(result) }
+  claim if succeeds { decisions.are_shares_for(case, case.years, result.decisions) }
+  claim if succeeds { shares_add_up(result) }
   claim if succeeds { lists_who_billed(result.bodies, result.years) }
   claim if succeeds { result.bodies.keys() == bodies_in_order(result.years) }
   claim if succeeds { bills_no_body_twice(result.years) }
@@ -83,6 +85,7 @@ pub fn rebuild(case: Case) -> Report {
   bodies = totals_by_body(years)
   proof only_levies_are_billed(case, history, years)
   shares = decisions.find_shares(case)
+  proof total_is_through_last_year(case, history, years, total)
   benefit = benefits.find_benefit(case.years, history, case.last_year())
   to_check = doubts.find_doubts(case, years, bodies.keys())
   Report { years, bodies, decisions: shares, total, benefit, to_check }

@@ -115,6 +115,75 @@ pub spec fn has_no_decision(years: [TaxYear], first: Int, last: Int) -> Bool {
   }
 }
 
+// The corrected value in the year at `at`, if the case had no decision after the year `through`.
+pub spec fn value_through(case: Case, through: Int, at: Int) -> Int {
+  claim 0 <= result <= 1_000_000_000_000
+
+  if not (0 < at < case.years.size) { return first_value(case.appeal, through) }
+  facts = case.years[at]
+  highest_value(case.rules, value_through(case, through, at - 1), facts, ceiling_of(facts, through))
+}
+
+pub spec fn highest_value(rules: Rules, previous: Int, facts: TaxYear, ceiling: Int) -> Int {
+  claim if previous >= 0 and ceiling >= 0 { 0 <= result <= ceiling }
+
+  if facts.sale == :resetting { return ceiling }
+  rate = min(rules.cap_percent.units, (facts.inflation_percent else rules.cap_percent).units)
+  min(previous * (1_000_000 + rate) / 1_000_000 + facts.additions, ceiling)
+}
+
+// Only one history follows the rules, and it's the one that `value_through` gives.
+pub proof fn carried_history_is_unique(case: Case, through: Int, history: [Values]) {
+  require can_be_carried(case), is_carried(case, through, history)
+
+  claim every at in 0..history.size {
+    history[at].original == value_through(case, case.appeal.year - 1, at)
+      and history[at].corrected == value_through(case, through, at)
+  }
+
+  last = history.size - 1
+  if last > 0 {
+    carried_history_is_unique(case, through, history[..last])
+    facts = case.years[last]
+    (before, after) = (history[last - 1], history[last])
+    only_the_highest_follows(case.rules, before.original, facts, facts.market_value, after.original)
+    only_the_highest_follows(
+      case.rules,
+      before.corrected,
+      facts,
+      ceiling_of(facts, through),
+      after.corrected,
+    )
+  }
+}
+
+proof fn only_the_highest_follows(
+  rules: Rules,
+  previous: Int,
+  facts: TaxYear,
+  ceiling: Int,
+  value: Int,
+) {
+  require previous >= 0, follows(rules, previous, facts, ceiling, value)
+
+  claim value == highest_value(rules, previous, facts, ceiling)
+}
+
+// Counting the year at `position` raises no value. It changes none unless that year has a decision,
+// and then none before it.
+pub proof fn a_year_only_lowers(case: Case, position: Int, at: Int) {
+  require can_be_carried(case), 0 <= position < case.years.size, 0 <= at < case.years.size
+
+  spec before = value_through(case, case.appeal.year + position - 1, at)
+  spec after = value_through(case, case.appeal.year + position, at)
+  claim after <= before
+  claim if at < position or (position > 0 and case.years[position].decision is none) {
+    after == before
+  }
+
+  if at > 0 { a_year_only_lowers(case, position, at - 1) }
+}
+
 // The roll's value already has that year's cap, additions and reset in it. So unless the decision
 // sets a taxable value, the appeal only lowers the ceiling.
 fn appealed_values(appeal: Appeal, through: Int) -> Values {
