@@ -1,0 +1,186 @@
+// Proves that winning a later year changes no earlier year, and no earlier decision's share.
+part of reports
+
+// Any decision from the year at `first` on may be added, changed or taken away.
+pub proof fn later_wins_change_nothing_earlier(case: Case, other: Case, first: Int) {
+  require differ_only_in_later_decisions(case, other, first)
+
+  claim if rebuild(case) returns report and rebuild(other) returns other_report {
+    agree_before(case.appeal.year + first, report, other_report)
+  }
+
+  if rebuild(case) returns report and rebuild(other) returns other_report {
+    reports_agree(case, other, first, report, other_report)
+  }
+}
+
+pub spec fn differ_only_in_later_decisions(case: Case, other: Case, first: Int) -> Bool {
+  case.rules == other.rules
+    and case.appeal == other.appeal
+    and 1 <= first <= case.years.size == other.years.size
+    and every at in 0..case.years.size {
+      other.years[at] == TaxYear { ..case.years[at], decision: other.years[at].decision }
+        and (at >= first or other.years[at].decision == case.years[at].decision)
+    }
+}
+
+// Each of the report's years and shares from before `year` is in the other report too.
+pub spec fn agree_before(year: Int, report: Report, other: Report) -> Bool {
+  report.years.size == other.years.size
+    and every at in 0..report.years.size {
+      if report.years[at].year < year { report.years[at] == other.years[at] }
+    }
+    and every share in report.decisions {
+      if share.year < year { other.decisions.has(share) }
+    }
+}
+
+spec fn is_report_for(case: Case, report: Report) -> Bool {
+  cases.can_be_carried(case)
+    and follows_the_rules(case, report)
+    and harms_nobody(report.years)
+    and adds_up(report)
+    and decisions.are_shares_for(case, case.years, report.decisions)
+}
+
+proof fn reports_agree(case: Case, other: Case, first: Int, report: Report, other_report: Report) {
+  require differ_only_in_later_decisions(case, other, first)
+  require is_report_for(case, report), is_report_for(other, other_report)
+
+  claim agree_before(case.appeal.year + first, report, other_report)
+
+  through = case.appeal.year + case.years.size - 1
+  values.carried_history_is_unique(case, through, report.years.map(each => each.taxable_value))
+  values.carried_history_is_unique(
+    other,
+    through,
+    other_report.years.map(each => each.taxable_value),
+  )
+  prove every at in 0..first { report.years[at] == other_report.years[at] } by {
+    values_agree(case, other, first, case.appeal.year - 1, at)
+    values_agree(case, other, first, through, at)
+    prove report.years[at].taxable_value == other_report.years[at].taxable_value
+    prove case.years[at] == other.years[at]
+    only_one_year_fits(case, case.years[at], report.years[at], other_report.years[at])
+  }
+
+  prove every share in report.decisions {
+    if share.year < case.appeal.year + first { other_report.decisions.has(share) }
+  } by {
+    share_is_kept(case, other, first, report.decisions, other_report.decisions, share)
+  }
+}
+
+proof fn values_agree(case: Case, other: Case, first: Int, through: Int, at: Int) {
+  require differ_only_in_later_decisions(case, other, first), cases.can_be_carried(case)
+  require 0 <= at < case.years.size, at < first or through < case.appeal.year + first
+
+  claim values.value_through(case, through, at) == values.value_through(other, through, at)
+
+  if at > 0 { values_agree(case, other, first, through, at - 1) }
+}
+
+proof fn only_one_year_fits(case: Case, facts: TaxYear, rebuilt: RebuiltYear, other: RebuiltYear) {
+  require is_year_for(case, facts, rebuilt.taxable_value, rebuilt)
+  require is_year_for(case, facts, rebuilt.taxable_value, other)
+  require every bill in rebuilt.bills { is_fair(bill) }, every bill in other.bills { is_fair(bill) }
+  require is_total(rebuilt.total, rebuilt.bills.map(bill => bill.saving))
+  require is_total(other.total, other.bills.map(bill => bill.saving))
+
+  claim rebuilt == other
+
+  prove every at in 0..facts.levies.size { rebuilt.bills[at] == other.bills[at] }
+  prove rebuilt.bills == other.bills
+}
+
+proof fn share_is_kept(
+  case: Case,
+  other: Case,
+  first: Int,
+  shares: [DecisionShare],
+  other_shares: [DecisionShare],
+  share: DecisionShare,
+) {
+  require differ_only_in_later_decisions(case, other, first), cases.can_be_carried(case)
+  require decisions.are_shares_for(case, case.years, shares)
+  require decisions.are_shares_for(other, other.years, other_shares)
+  require shares.has(share), share.year < case.appeal.year + first
+
+  claim other_shares.has(share)
+
+  prove shares.map(each => each.year).has(share.year)
+  prove any at in 0..first {
+    case.years[at].year == share.year and (at == 0 or case.years[at].decision is not none)
+  }
+
+  prove other_shares.map(each => each.year).has(share.year)
+
+  if other_shares.first_where(each => each.year == share.year) is some(kept) {
+    only_one_share_fits(case, other, first, share, kept)
+  }
+}
+
+proof fn only_one_share_fits(
+  case: Case,
+  other: Case,
+  first: Int,
+  share: DecisionShare,
+  kept: DecisionShare,
+) {
+  require differ_only_in_later_decisions(case, other, first), cases.can_be_carried(case)
+  require kept.year == share.year < case.appeal.year + first
+  require decisions.is_added_saving(case, share), decisions.is_added_benefit(case, share)
+  require decisions.is_added_saving(other, kept), decisions.is_added_benefit(other, kept)
+
+  claim kept == share
+
+  prove every part: SavingPart { cents_of(part, kept.saving) == cents_of(part, share.saving) } by {
+    totals_agree(case, other, first, share.year - 1, part)
+    totals_agree(case, other, first, share.year, part)
+  }
+
+  prove cents_of(:refund, kept.saving) == cents_of(:refund, share.saving)
+  prove cents_of(:unpaid, kept.saving) == cents_of(:unpaid, share.saving)
+  prove cents_of(:too_old, kept.saving) == cents_of(:too_old, share.saving)
+
+  history = decisions.values_around(case, share.year)
+  other_history = decisions.values_around(other, share.year)
+  prove every at in 0..case.years.size { history[at] == other_history[at] } by {
+    values_agree(case, other, first, share.year - 1, at)
+    values_agree(case, other, first, share.year, at)
+  }
+
+  prove history == other_history
+  prove benefits.describes(kept.benefit, case.years, history, share.year)
+  only_one_benefit_fits(kept.benefit, share.benefit, case.years, history, share.year)
+}
+
+proof fn only_one_benefit_fits(
+  benefit: Benefit,
+  other: Benefit,
+  years: [TaxYear],
+  history: [Values],
+  through: Int,
+) {
+  require 1 <= history.size == years.size
+  require benefits.describes(benefit, years, history, through)
+  require benefits.describes(other, years, history, through)
+
+  claim benefit == other
+}
+
+proof fn totals_agree(case: Case, other: Case, first: Int, through: Int, part: SavingPart) {
+  require differ_only_in_later_decisions(case, other, first), cases.can_be_carried(case)
+  require through < case.appeal.year + first
+
+  claim decisions.cents_through(case, through, part)
+    == decisions.cents_through(other, through, part)
+
+  prove every at in 0..case.years.size {
+    decisions.cents_in_year(case, through, part, at)
+      == decisions.cents_in_year(other, through, part, at)
+  } by {
+    values_agree(case, other, first, case.appeal.year - 1, at)
+    values_agree(case, other, first, through, at)
+  }
+}
