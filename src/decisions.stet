@@ -25,7 +25,9 @@ pub fn find_shares(case: Case) -> List<DecisionShare> {
   claim if levy_count(case.years) <= levies_that_always_fit { succeeds }
   claim if succeeds { are_shares_for(case, case.years, result) }
   claim if succeeds {
-    every share in result { has_no_debt(share.saving) }
+    every share in result {
+      has_no_debt(share.saving) and ends_by_next_reset(case, share)
+    }
   }
 
   claim if succeeds {
@@ -42,6 +44,7 @@ pub fn find_shares(case: Case) -> List<DecisionShare> {
   var shares = List<DecisionShare>(), earlier = Saving {}
   for at, facts in case.years {
     invariant has_no_debt(earlier) and every share in shares { has_no_debt(share.saving) }
+    invariant every share in shares { ends_by_next_reset(case, share) }
     invariant are_shares_for(case, case.years[..at], shares)
     invariant every part: SavingPart {
       cents_of(part, earlier) == cents_through(case, case.appeal.year + at - 1, part)
@@ -55,7 +58,9 @@ pub fn find_shares(case: Case) -> List<DecisionShare> {
 
     total = saving_through(case, facts.year)
     benefit = added_benefit(case, facts.year)
-    shares.push(DecisionShare { year: facts.year, saving: total.minus(earlier), benefit })
+    share = DecisionShare { year: facts.year, saving: total.minus(earlier), benefit }
+    proof resets_end_a_share(case, share)
+    shares.push(share)
     earlier = total
   }
 

@@ -57,6 +57,10 @@ pub fn rebuild(case: Case) -> Report {
   claim if succeeds { adds_up(result) }
   claim if succeeds { decisions.are_shares_for(case, case.years, result.decisions) }
   claim if succeeds { shares_add_up(result) }
+  claim if succeeds {
+    every share in result.decisions { decisions.ends_by_next_reset(case, share) }
+  }
+
   claim if succeeds { lists_who_billed(result.bodies, result.years) }
   claim if succeeds { result.bodies.keys() == bodies_in_order(result.years) }
   claim if succeeds { bills_no_body_twice(result.years) }

@@ -67,6 +67,36 @@ pub spec fn cents_saved(
   }
 }
 
+// No decision's benefit lasts into the year of a later resetting sale.
+pub spec fn ends_by_next_reset(case: Case, share: DecisionShare) -> Bool {
+  every facts in case.years {
+    if facts.sale == :resetting and facts.year > share.year {
+      match share.benefit {
+        :never_began => true
+        :ends(ending) => ending.year <= facts.year
+        :continues(_) => false
+      }
+    }
+  }
+}
+
+proof fn resets_end_a_share(case: Case, share: DecisionShare) {
+  require can_be_carried(case), share.year >= case.appeal.year, is_added_benefit(case, share)
+
+  claim ends_by_next_reset(case, share)
+
+  history = values_around(case, share.year)
+  prove every sold in 1..case.years.size {
+    if case.years[sold].sale == :resetting and case.years[sold].year > share.year {
+      every at in sold..case.years.size { values.gap_of(history[at]) == 0 }
+    }
+  } by {
+    prove every at in sold..case.years.size { values.gap_of(history[at]) == 0 } by {
+      values.a_reset_forgets(case, share.year, sold, at)
+    }
+  }
+}
+
 // A year with no decision adds nothing, and one with a decision takes nothing away.
 proof fn a_year_only_adds(case: Case, position: Int, part: SavingPart) {
   require can_be_carried(case), 0 <= position < case.years.size

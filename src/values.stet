@@ -184,6 +184,16 @@ pub proof fn a_year_only_lowers(case: Case, position: Int, at: Int) {
   if at > 0 { a_year_only_lowers(case, position, at - 1) }
 }
 
+// From a resetting sale on, it makes no difference whether a decision before it is counted.
+pub proof fn a_reset_forgets(case: Case, year: Int, sold: Int, at: Int) {
+  require can_be_carried(case), 1 <= sold <= at < case.years.size
+  require case.years[sold].sale == :resetting, year < case.years[sold].year
+
+  claim value_through(case, year - 1, at) == value_through(case, year, at)
+
+  if at > sold { a_reset_forgets(case, year, sold, at - 1) }
+}
+
 // The roll's value already has that year's cap, additions and reset in it. So unless the decision
 // sets a taxable value, the appeal only lowers the ceiling.
 fn appealed_values(appeal: Appeal, through: Int) -> Values {
