@@ -359,8 +359,6 @@ fn check_decisions(years: [TaxYear]) {
 
   var count = 0
   for at, facts in years {
-    invariant count == decision_count(years[..at]) and has_sound_decisions(years[..at])
-
     won = facts.decision else continue
     if at == 0 { fail Problem.decision_in_appeal_year(facts.year) }
     if won.corrected_market_value > facts.market_value {

@@ -80,16 +80,11 @@ fn saving_through(case: Case, through: Year) -> Saving {
   }
 
   history = values.carry_through(case, through)
-  proof values.carried_history_is_safe(case, through, history)
   proof values.carried_history_is_unique(case, through, history)
 
   var total = Saving {}
   for at, facts in case.years {
     invariant could_come_from(total, levy_count(case.years[..at]))
-    invariant every part: SavingPart {
-      cents_of(part, total)
-        == range_list(0, at).sum(done => cents_in_year(case, through, part, done))
-    }
 
     is_refundable = case.is_refundable(facts.year)
     spec before = total
@@ -129,6 +124,5 @@ fn added_benefit(case: Case, year: Year) -> Benefit {
     corrected: after[at].corrected,
   })
 
-  prove compared == values_around(case, year)
   benefits.find_benefit(case.years, compared, through: year)
 }

@@ -120,11 +120,6 @@ fn unused_set_values(given: [TaxYear], years: [RebuiltYear]) -> List<Doubt> {
 
   var found = List<Doubt>()
   for at, facts in given {
-    invariant every doubt: Doubt {
-      found.has(doubt)
-        == (doubt is :set_value_not_used(unused) and is_unused(unused, given[..at], years))
-    }
-
     set_value = facts.decision?.corrected_taxable_value else continue
     if set_value > years[at].taxable_value.corrected {
       found.push(:set_value_not_used(SetValue { year: facts.year, set_value }))

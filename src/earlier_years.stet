@@ -59,8 +59,6 @@ proof fn reports_agree(case: Case, other: Case, first: Int, report: Report, othe
   prove every at in 0..first { report.years[at] == other_report.years[at] } by {
     values_agree(case, other, first, case.appeal.year - 1, at)
     values_agree(case, other, first, through, at)
-    prove report.years[at].taxable_value == other_report.years[at].taxable_value
-    prove case.years[at] == other.years[at]
     only_one_year_fits(case, case.years[at], report.years[at], other_report.years[at])
   }
 
@@ -88,9 +86,6 @@ proof fn only_one_year_fits(case: Case, facts: TaxYear, rebuilt: RebuiltYear, ot
   require is_total(other.total, other.bills.map(bill => bill.saving))
 
   claim rebuilt == other
-
-  prove every at in 0..facts.levies.size { rebuilt.bills[at] == other.bills[at] }
-  prove rebuilt.bills == other.bills
 }
 
 proof fn share_is_kept(
@@ -108,7 +103,6 @@ proof fn share_is_kept(
 
   claim other_shares.has(share)
 
-  prove shares.map(each => each.year).has(share.year)
   prove any at in 0..first {
     case.years[at].year == share.year and (at == 0 or case.years[at].decision is not none)
   }
@@ -136,37 +130,15 @@ proof fn only_one_share_fits(
 
   prove every part: SavingPart { cents_of(part, kept.saving) == cents_of(part, share.saving) } by {
     totals_agree(case, other, first, share.year - 1, part)
-    totals_agree(case, other, first, share.year, part)
+    totals_agree(case, other, first, share.year, part)  // A share is the difference of these two.
   }
-
-  prove cents_of(:refund, kept.saving) == cents_of(:refund, share.saving)
-  prove cents_of(:unpaid, kept.saving) == cents_of(:unpaid, share.saving)
-  prove cents_of(:too_old, kept.saving) == cents_of(:too_old, share.saving)
 
   history = decisions.values_around(case, share.year)
   other_history = decisions.values_around(other, share.year)
   prove every at in 0..case.years.size { history[at] == other_history[at] } by {
     values_agree(case, other, first, share.year - 1, at)
-    values_agree(case, other, first, share.year, at)
+    values_agree(case, other, first, share.year, at)  // Its benefit is the gap between these two.
   }
-
-  prove history == other_history
-  prove benefits.describes(kept.benefit, case.years, history, share.year)
-  only_one_benefit_fits(kept.benefit, share.benefit, case.years, history, share.year)
-}
-
-proof fn only_one_benefit_fits(
-  benefit: Benefit,
-  other: Benefit,
-  years: [TaxYear],
-  history: [Values],
-  through: Int,
-) {
-  require 1 <= history.size == years.size
-  require benefits.describes(benefit, years, history, through)
-  require benefits.describes(other, years, history, through)
-
-  claim benefit == other
 }
 
 proof fn totals_agree(case: Case, other: Case, first: Int, through: Int, part: SavingPart) {
@@ -181,6 +153,6 @@ proof fn totals_agree(case: Case, other: Case, first: Int, through: Int, part: S
       == decisions.cents_in_year(other, through, part, at)
   } by {
     values_agree(case, other, first, case.appeal.year - 1, at)
-    values_agree(case, other, first, through, at)
+    values_agree(case, other, first, through, at)  // The saving is on the gap between these two.
   }
 }

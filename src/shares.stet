@@ -114,37 +114,6 @@ proof fn a_year_only_adds(case: Case, position: Int, part: SavingPart) {
       }
   } by {
     values.a_year_only_lowers(case, position, at)
-    a_lower_value_saves_no_less(
-      case.years[at].levies,
-      value_through(case, case.appeal.year - 1, at),
-      value_through(case, year - 1, at),
-      value_through(case, year, at),
-      case.appeal.claim_year - case.years[at].year <= case.rules.refund_years,
-      part,
-    )
-  }
-}
-
-proof fn a_lower_value_saves_no_less(
-  levies: [Levy],
-  original: Int,
-  higher: Int,
-  lower: Int,
-  is_refundable: Bool,
-  part: SavingPart,
-) {
-  require 0 <= lower <= higher
-
-  claim cents_on(levies, original, higher, is_refundable, part)
-    <= cents_on(levies, original, lower, is_refundable, part)
-
-  prove every levy in levies {
-    bills.cents_due(lower, levy) <= bills.cents_due(higher, levy)
-  }
-
-  prove every levy in levies {
-    cents_saved(levy, original, higher, is_refundable, part)
-      <= cents_saved(levy, original, lower, is_refundable, part)
   }
 }
 

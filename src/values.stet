@@ -142,31 +142,7 @@ pub proof fn carried_history_is_unique(case: Case, through: Int, history: [Value
   }
 
   last = history.size - 1
-  if last > 0 {
-    carried_history_is_unique(case, through, history[..last])
-    facts = case.years[last]
-    (before, after) = (history[last - 1], history[last])
-    only_the_highest_follows(case.rules, before.original, facts, facts.market_value, after.original)
-    only_the_highest_follows(
-      case.rules,
-      before.corrected,
-      facts,
-      ceiling_of(facts, through),
-      after.corrected,
-    )
-  }
-}
-
-proof fn only_the_highest_follows(
-  rules: Rules,
-  previous: Int,
-  facts: TaxYear,
-  ceiling: Int,
-  value: Int,
-) {
-  require previous >= 0, follows(rules, previous, facts, ceiling, value)
-
-  claim value == highest_value(rules, previous, facts, ceiling)
+  if last > 0 { carried_history_is_unique(case, through, history[..last]) }
 }
 
 // Counting the year at `position` raises no value. It changes none unless that year has a decision,
