@@ -10,7 +10,7 @@ None.
 4. A year that's too old refunds nothing, but still passes its corrected value forward.
 5. Each year's refunds add up to the cent, and so do the totals by year and by taxing body.
 6. Winning never costs me: no value or tax goes up, and no refund is negative.
-7. No taxing body refunds more than I paid it, or more than the appeal saved me.
+7. No taxing body refunds more than I paid it, or more than the decisions saved me.
 8. The statement, the JSON and the library point out the same things, and each is true of my case.
 9. The decisions' shares add up to the total, to the cent, and none is negative.
 10. Winning a later year never changes an earlier year, or an earlier decision's share.
@@ -25,7 +25,7 @@ None.
   later decision it's pointed out instead, even if it's above the roll's.
 - A decision's share is what it adds to the earlier ones, over all the years of the case. Later
   decisions are left out of it, and so are their market values when its benefit's cause is found.
-- Only the appeal's saving is refunded, and only so far as it was paid. A payment above the rebuilt
+- Only the decisions' saving is refunded, and only so far as it was paid. A payment above the rebuilt
   bill is pointed out, but not refunded.
 - The time for a refund is counted in whole tax years before the claim's, not from each payment.
 - A case may stop before the claim's year, since the latest bills may not be out yet.

@@ -3,6 +3,7 @@
 A library, with a small command, that works out what a successful property valuation appeal is
 worth. It carries the corrected value through each later year's cap, additions and sales, rebuilds
 the bills, and returns the refunds by year and taxing body, and the year the benefit runs out.
+If later years were won too, it corrects them all, and shows what each decision is worth.
 
 ## The command
 
@@ -70,6 +71,7 @@ its worth, give that fraction as the market value.
 | `inflation_percent` | Optional. It takes the place of the cap if it's lower, and may be negative |
 | `additions` | Optional. The value added, not the cost, by improvements that are first taxed that year |
 | `sale` | Optional. `"resetting"` or `"exempt"`, in the year that it takes effect on the roll |
+| `decision` | Optional, after the appeal's year. It has a `corrected_market_value`, and may have a `corrected_taxable_value` |
 | `levies` | Optional. One for each taxing body, with the fields below |
 | `body`, `mills` | Its name, and its tax for each $1,000 of value |
 | `exemption_percent`, `exemption` | Optional. The percent comes off first, and then the dollars |
@@ -88,16 +90,76 @@ A case is refused if a body is named "Total", or anything alike, such as "TOTAL 
 total would refund each levy twice. This can't catch a total under another name, such as "Amount due".
 A name that's only spacing and invisible characters is refused as blank.
 
+## Later decisions
+
+A wrong floor area is in every later assessment too, so a settlement often covers several years.
+Enter the first as the `appeal`, and give each of the others a `decision`:
+
+    {"year": 2022, "market_value": 416000,
+      "decision": {"corrected_market_value": 353600},
+      "levies": [{"body": "City", "mills": 22, "paid": 9152}]},
+
+In the library, that field is `decision: Decision { corrected_market_value: 353_600 }`.
+
+- That year's corrected taxable value is first worked out as usual, with the cap, additions and any
+  reset. It's then lowered to the decision's market value, and to any taxable value that it sets,
+  where those are lower. It's never raised, and later years carry on from it.
+- The report gives the corrected market value for that year. The original values don't change, and
+  additions are still checked against the `market_value` that's given.
+- A resetting sale ends every earlier decision. One in the sale's year, or later, starts afresh.
+- One claim year covers them all. A decision in a year that's too old still passes its value on, and
+  one after the claim's year is allowed, to look ahead.
+
+So the benefit can stop and start again. It runs out in the year after the last that has a gap in
+taxable value. It continues if the last year has a gap, and never began if no year has.
+
+A case is refused if it has a decision in the appeal's own year, a corrected market value above that
+year's `market_value`, a set taxable value above the corrected market value, or more than 100 later
+decisions. Equal values are allowed.
+
+### What each decision is worth
+
+The report's `decisions` lists the appeal and then each later decision, each with its `year`,
+`saving` and `benefit`. It compares the case with that decision and all earlier ones against the
+case with the earlier ones alone, leaving later decisions out of both. The appeal is compared with
+the original values. `saving` is the difference in the total, and `benefit` describes the gap
+between those two taxable values. The shares add up to the total, and none is negative.
+
+**Shares depend on order: each is what that decision adds to the earlier ones.** A decision that's
+worth little after the others might have been worth much more alone. To see that, enter it as the
+appeal in a case of its own.
+
+If there's a later decision, the statement has a table of them.
+[examples/settlement.json](examples/settlement.json) has six years that were all won:
+
+    tmp/main examples/settlement.json
+
+Its statement, [examples/settlement.txt](examples/settlement.txt), ends as follows. The first row is
+all that the appeal of 2021 would have won by itself.
+
+    Refunds by decision
+    Year   Runs out    Refund  Unpaid   Too old
+    2021   2024        466.40    0.00  2,244.00
+    2022   2025        980.85    0.00    448.80
+    2023   2026      1,489.31    0.00      0.00
+    2024   not yet   1,538.57    0.00      0.00
+    2025   not yet   1,060.29    0.00      0.00
+    2026   not yet     527.34    0.00      0.00
+    Total            6,062.76    0.00  2,692.80
+
+"Runs out" says "never began" for a decision that lowers no taxable value.
+
 ## To check
 
 Read these before you file the refund, since each may mean that it's wrong. The statement ends with
 them. The `Report` and its JSON have the same ones, in the same order, in their last field,
 `to_check`, which is empty if there are none. In JSON each has a `kind`, a `year` and any fields
-shown here. They go by year. Within a year the payments come first, and then the missing bodies, in
-the order that they first appear in the case.
+shown here. They go by year. Within a year a set value comes first, then the payments, and then the
+missing bodies, in the order that they first appear in the case.
 
 | `kind` | Fields | Meaning |
 |-|-|-|
+| `set_value_not_used` | `set_value` | A later decision sets a taxable value above the one that its year ends up with. The lower stands |
 | `payment_differs` | `body` | A payment isn't the rebuilt original tax |
 | `no_levies` | | A refundable year has a gap in taxable value, but no levies |
 | `year_not_given` | | The case stops, with a gap still open, short of a refundable year up to the claim's |
@@ -112,27 +174,37 @@ given. A body that's left out of every year can't be noticed.
 The claims are on `rebuild` in src/reports.stet, which both the command and `appeals.rebuild` call.
 These are proved of every report that it returns:
 
-- Taxable value never exceeds that year's market value, with the appeal or without it. In the appeal's
-  year the report gives the corrected market value, so the original taxable value may be above that.
+- Taxable value never exceeds that year's market value, with the decisions or without them. In the
+  year of the appeal or of a later decision, the report gives the corrected market value, so the
+  original taxable value may be above that.
 - No year's additions are above the market value that was given for it.
-- Each later value is exactly what the cap, the additions and the resets allow, in old years too.
-- From a resetting sale after the appeal's year, the appeal changes no value and saves nothing. One
-  in the appeal's own year doesn't stop the correction.
+- Each later value is exactly what the cap, the additions, the resets and the decisions allow, in
+  old years too.
+- From a resetting sale after the appeal's year, no value is changed and nothing is saved until the
+  next decision, and no earlier decision's benefit lasts into the sale's year. A sale in the
+  appeal's own year doesn't stop the correction.
 - Each tax is exactly what that body's rate and exemptions give, once it's rounded.
 - A year that's too old refunds nothing. Any other refunds exactly the saving that was paid.
 - No value or tax goes up. No refund is negative, or more than that body was paid, or more than the
-  appeal saved.
+  decisions saved.
 - The `refund`, `unpaid` and `too_old` totals add up to the cent. Each year's and each body's are the
   sums of its own bills, and the years and the bodies both add up to the grand total.
 - The bodies listed are just those that have a levy, each once, in the order that they first appear.
 - No body gets two bills in a year, or two totals, under names that are spelled alike, and none has
   a name like "Total". Which names count as alike, such as "County" and "county ", is only tested.
-- The benefit is said to run out in the first year that the two values meet, and they never part
-  again.
-- Its cause is a sale if one reset that year, or else the market value if the corrected value is at
-  it. Otherwise it's rounding, and prices did fall enough that year to shrink the gap below a dollar.
+- The benefit is said to run out in the year after the last that has a gap. Once the two values
+  meet, they part again only in a year that has a decision.
+- Its cause is a sale if one reset that year, or else the market value that the report gives, if the
+  corrected value is at it. Otherwise it's rounding, and prices did fall enough that year to shrink
+  the gap below a dollar.
+- `decisions` has the appeal and each later decision, in order. Each `saving` is exactly what that
+  decision adds to the earlier ones, and each `benefit` describes the gap that it adds.
+- The shares add up to the total, to the cent, and no part of one is negative.
 - Each entry in `to_check` is true of the case, with a missing body's first year and count, and
   nothing that fits the table above is left out.
+
+src/earlier_years.stet proves that adding, changing or removing later decisions changes no entry in
+`years` or `decisions` from before the first of them, if both cases get a report.
 
 It's also proved that `rebuild` always ends, and never panics. It returns a report for every case
 that passes the checks in src/cases.stet and has up to 92,233 levies. It refuses every case that
@@ -141,17 +213,19 @@ doesn't pass them, with a `Problem` that's true of the case.
 The proofs start at the `Case` and stop at the `Report` or the `Problem`. These are only tested:
 
 - Reading a case from JSON, and writing a report as JSON.
-- The statement, including its summary, and that its "To check" matches `to_check`.
+- The statement, including its summary and its table of decisions, and that its "To check" matches
+  `to_check`.
 - The order of `to_check`, and that no entry is in it twice.
 - Which names count as blank.
 - The wording of each refusal, and the command's exit codes.
 - That a case of more than 92,233 levies gets its report, unless a total is too large.
 - That a program in another project gets the same report as the command.
-- The library example above, and the lines quoted from the statement.
+- The library example above, and the lines quoted from the statements.
 
 The tests also compare reports with a plain model, on generated cases with values up to a trillion
-dollars, fractional percents and decisions that set the taxable value, and run the built command on
-9,999 years of 20 bodies. Nothing has been compared with real tax bills.
+dollars, fractional percents, later decisions and decisions that set the taxable value. They run the
+built command on 9,999 years of 20 bodies, with 100 later decisions and with none.
+Nothing has been compared with real tax bills.
 
 The ranges of numbers, and that a body's name isn't blank, are checked at run time. The command
 refuses JSON that breaks them, and a program that builds such a value for a `Case` panics.

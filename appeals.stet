@@ -12,7 +12,8 @@ import ./src/doubts
 import ./src/reports
 import ./src/values
 
-// Returns what the appeal is worth. The claims on `reports.rebuild` say what's proved of it.
+// Returns what the appeal and any later decisions are worth. The claims on `reports.rebuild` say
+// what's proved of it.
 pub fn rebuild(case: Case) -> Report fails Problem | TooLarge { reports.rebuild(case) }
 
 // What goes in.

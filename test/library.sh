@@ -12,7 +12,9 @@ stet add "$project" local/appeals
 cp "$project/examples/house.json" src/
 cat > src/main.stet <<'END'
 import json
-import local/appeals { Case, Doubt, Payment, Problem, Report, TooLarge }
+import local/appeals {
+  Case, Decision, DecisionShare, Doubt, Payment, Problem, Report, SetValue, TooLarge,
+}
 
 const house: Str = embed "house.json"
 
@@ -35,6 +37,16 @@ fn main() {
 
   short: Doubt = :payment_differs(Payment { year: 2025, body: "School" })
   if appeals.rebuild(case).to_check != [short] { panic("the short payment isn't pointed out") }
+
+  var won = copy case
+  won.years[1].decision =
+    Decision { corrected_market_value: 400_000, corrected_taxable_value: 400_000 }
+  report = appeals.rebuild(won)
+  share: DecisionShare = report.decisions[1]
+  if share.year != 2022 or share.benefit != :never_began { panic("the decision has the wrong share") }
+
+  unused: Doubt = :set_value_not_used(SetValue { year: 2022, set_value: 400_000 })
+  if report.to_check != [unused, short] { panic("the set value isn't pointed out") }
 }
 END
 

@@ -19,3 +19,9 @@ diff promised printed
 sed -n '/^    The refund is/,/^$/s/^    //p' "$readme" > promised
 "$PROGRAM" "$project/examples/house.json" > statement
 sed '/^$/,$d' statement | diff promised -
+
+# The example of several decisions runs as shown, and its statement ends with the quoted table.
+example=$(sed -n 's|^    tmp/main \(examples/settlement.json\)$|\1|p' "$readme")
+awk '/^    Refunds by decision/ { is_quoted = 1 } /^$/ { is_quoted = 0 } is_quoted' "$readme" > quoted
+[ -s quoted ] || { echo "README.md doesn't quote a table of decisions"; exit 1; }
+"$PROGRAM" "$project/$example" | sed -n '/^Refunds by decision/,$s/^/    /p' | diff quoted -
