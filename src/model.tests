@@ -131,6 +131,15 @@ fn case_of(drawn: Drawn, property: Property) -> Case {
   }
 }
 
+// A case with a 101st later decision has to be refused. It's then tried with just the first 100.
+fn checked_case_of(drawn: Drawn, property: Property) -> Case {
+  case = case_of(drawn, property)
+  decided = case.years.filter(facts => facts.decision is not none)
+  extra = decided.get(100) else return case
+  expect reports.rebuild(case) fails cases.Problem.too_many_decisions(extra.year)
+  without_decisions(case, extra.year - case.appeal.year)
+}
+
 // The appeal year's taxable value, once it's corrected.
 fn model_start(appeal: Appeal) -> Int {
   if appeal.corrected_taxable_value is some(decided) { return decided }
@@ -256,7 +265,7 @@ fn expect_model_report(case: Case) {
 }
 
 test "a report matches the model" (drawn: Drawn) {
-  for property in Property.all { expect_model_report(case_of(drawn, property)) }
+  for property in Property.all { expect_model_report(checked_case_of(drawn, property)) }
 }
 
 // The case without its decisions from the year at `first` on. The appeal stays.
@@ -304,12 +313,12 @@ fn expect_model_shares(case: Case) {
 }
 
 test "each decision's share matches the model, and they add up" (drawn: Drawn) {
-  for property in Property.all { expect_model_shares(case_of(drawn, property)) }
+  for property in Property.all { expect_model_shares(checked_case_of(drawn, property)) }
 }
 
 test "winning later years changes no earlier year, and no earlier share" (drawn: Drawn) {
   for property in Property.all {
-    case = case_of(drawn, property)
+    case = checked_case_of(drawn, property)
     report = reports.rebuild(case)
     for first in 1..case.years.size {
       earlier = reports.rebuild(without_decisions(case, first))
@@ -413,5 +422,5 @@ fn expect_model_to_check(case: Case) {
 }
 
 test "the statement, the JSON and the library point out just what the model does" (drawn: Drawn) {
-  for property in Property.all { expect_model_to_check(case_of(drawn, property)) }
+  for property in Property.all { expect_model_to_check(checked_case_of(drawn, property)) }
 }
