@@ -1,7 +1,8 @@
 # Notes
 
 ## Open questions
-None.
+- Should a freeze outlast a sale that resets the value? The freeze's ticket makes no exception for
+  one, but rule 3 says that no correction carries past it. Rule 3 is kept, so the sale ends the freeze.
 
 ## Rules that must always hold
 1. My taxable value is never above that year's market value.
@@ -14,6 +15,8 @@ None.
 8. The statement, the JSON and the library point out the same things, and each is true of my case.
 9. The decisions' shares add up to the total, to the cent, and none is negative.
 10. Winning a later year never changes an earlier year, or an earlier decision's share.
+11. A freeze never changes an original value, or the appeal's own year.
+12. A longer freeze never makes my refund smaller.
 
 ## Other rules
 - A fall in the market lowers the base for good: each year's cap starts from last year's taxable
@@ -25,6 +28,15 @@ None.
   later decision it's pointed out instead, even if it's above the roll's.
 - A decision's share is what it adds to the earlier ones, over all the years of the case. Later
   decisions are left out of it, and so are their market values when its benefit's cause is found.
+- The appeal's `freeze_years`, from 0 to 9999, freezes that many years after its own. In each, the
+  corrected value is no more than last year's plus additions, and anything lower stands. Afterward
+  the cap starts from the last frozen value. A later decision can't have a freeze of its own.
+- A resetting sale after the appeal's year ends the freeze for good, from the sale's year on. A
+  decision in that year or later doesn't bring it back. An exempt sale leaves the freeze in place, and
+  so does a resetting one in the appeal's own year.
+- The freeze counts in the appeal's share. So a longer one can make a later decision's share smaller.
+- "To check" goes by the gaps in the years that are given. If the last has no gap, later years aren't
+  asked for, even if they're frozen and might open one.
 - Only the decisions' saving is refunded, and only so far as it was paid. A payment above the rebuilt
   bill is pointed out, but not refunded.
 - The time for a refund is counted in whole tax years before the claim's, not from each payment.
@@ -37,7 +49,8 @@ None.
   The decision may set `corrected_taxable_value` in such a year too, and that carries forward.
 - Additions above the `market_value` that's given are refused even in the appeal's year or a reset
   year, where they change nothing. They may be above a corrected market value, in any year.
-- An appeal that raises a value is refused. One that changes no taxable value is worth nothing.
+- An appeal that raises a value is refused. One that changes no taxable value is worth nothing,
+  unless its freeze holds a later year down.
 - A claim dated before the appealed year is refused. Years after the claim can be refunded.
 - Years that are skipped, repeated or out of order are refused, and so is a JSON name that's unknown.
 - A taxing body is known by its name. One that's listed twice in a year is refused. So is a case with
@@ -52,8 +65,8 @@ None.
 - A payment goes to the corrected tax first, and isn't moved to another body or year.
 - In a year that's too old, all of the saving counts as too old, whether or not it was paid.
 - The benefit is the gap in taxable value. It hasn't run out while there's a gap, even in a year
-  whose exemptions leave no tax to save. A later decision can open it again, so it runs out in the
-  year after the last that has a gap.
+  whose exemptions leave no tax to save. A later decision or a frozen year can open it again, so it
+  runs out in the year after the last that has a gap.
 - If several causes could end the benefit in one year, a resetting sale is named first, then the
   market value that the report gives, and then rounding.
 - In the statement's tables, a name of over 80 characters runs on to further rows.
