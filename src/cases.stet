@@ -32,6 +32,7 @@ pub data Appeal {
   original_taxable_value: Dollars,  // as it stood on that year's roll, before exemptions
   corrected_market_value: Dollars,
   corrected_taxable_value: Dollars? = none,  // if the decision sets it too
+  freeze_years: YearCount = 0,               // how many years after this one its value is held for
 }
 
 pub type Sale =

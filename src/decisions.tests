@@ -70,3 +70,12 @@ test "a later decision's market value isn't the cause of an earlier share's end"
   expect report.benefit == :ends(Ending { year: 2022, cause: :market_value })
   expect report.decisions[0].benefit == :ends(Ending { year: 2022, cause: :rounding })
 }
+
+test "the freeze is in the appeal's share, and a later decision adds to that" {
+  var case = case_of([won(rising, 200_000)])
+  case.appeal.freeze_years = 1
+  expect reports.rebuild(case).decisions.map(share => (share.saving, share.benefit)) == [
+    (Saving { refund: 1120, too_old: 1000 }, :continues(Standing { year: 2022, gap: 112_000 })),
+    (Saving { refund: 1000 }, :continues(Standing { year: 2022, gap: 100_000 })),
+  ]
+}

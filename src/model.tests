@@ -62,6 +62,7 @@ data Drawn {
   held_back: Tiny,
   overvalued_by: Small,
   lowered_by_decision: Small?,  // from the highest taxable value that a decision could set
+  freeze_years: Tiny?,
   first: DrawnYear,
   later: List<DrawnYear>,
 }
@@ -126,6 +127,7 @@ fn case_of(drawn: Drawn, property: Property) -> Case {
       original_taxable_value: on_roll,
       corrected_market_value: proved_market,
       corrected_taxable_value: decided,
+      freeze_years: drawn.freeze_years else 0,
     },
     years,
   }
@@ -152,9 +154,19 @@ fn model_original(case: Case, at: Int) -> Int {
   model_next(case, model_original(case, at - 1), case.years[at])
 }
 
+// The years that the appeal freezes stop short of the first later sale that resets the value.
+fn model_is_frozen(case: Case, year: Int) -> Bool {
+  won = case.appeal.year
+  won < year <= won + case.appeal.freeze_years
+    and not case.years.any(facts => facts.sale == :resetting and won < facts.year <= year)
+}
+
 fn model_corrected(case: Case, at: Int) -> Int {
   if at == 0 { return model_start(case.appeal) }
-  var value = model_next(case, model_corrected(case, at - 1), case.years[at])
+  previous = model_corrected(case, at - 1)
+  var value = model_next(case, previous, case.years[at])
+  most = previous + case.years[at].additions
+  if model_is_frozen(case, case.years[at].year) and most < value { value = most }
   if case.years[at].decision is some(won) {
     if won.corrected_market_value < value { value = won.corrected_market_value }
     if won.corrected_taxable_value is some(decided) and decided < value { value = decided }

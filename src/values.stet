@@ -34,18 +34,22 @@ pub fn carry_through(case: Case, through: Int) -> List<Values> {
 
   var values = appealed_values(case.appeal, through)
   var history: List<Values> = [values]
+  var is_frozen = through >= case.appeal.year  // The freeze is part of the appeal.
   for at in 1..case.years.size {
     invariant history.size == at
       and values == history[at - 1]
       and is_carried(case, through, history)
 
     facts = case.years[at]
+
+    // No correction carries past a reset, so one ends the freeze for good.
+    if at > case.appeal.freeze_years or facts.resets() { is_frozen = false }
+
+    usual = next_value(case.rules, values.corrected, facts)
+    held = if is_frozen { min(usual, values.corrected + facts.additions) } else { usual }
     values = Values {
       original: next_value(case.rules, values.original, facts),
-      corrected: lowered(
-        next_value(case.rules, values.corrected, facts),
-        facts.decision_through(through),
-      ),
+      corrected: lowered(held, facts.decision_through(through)),
     }
 
     history.push(values)

@@ -96,3 +96,51 @@ test "a later decision comes after that year's additions and reset" {
   expect decided_values(TaxYear { ..rising, additions: 50_000 }, 320_000) == [320_000, 329_600]
   expect decided_values(TaxYear { ..rising, sale: :resetting }, 450_000) == [450_000, 463_500]
 }
+
+fn frozen_for(freeze_years: Int, later: [TaxYear]) -> List<(Int, Int)> {
+  pairs(case_of(Appeal { ..appeal, freeze_years }, later))[1..]
+}
+
+fn rising_in(year: Int) -> TaxYear { TaxYear { ..rising, year } }
+
+test "a freeze holds the corrected value, and then the cap starts from it" {
+  later = [rising, rising_in(2023), rising_in(2024)]
+  expect frozen_for(1, later) == [(412_000, 300_000), (424_360, 309_000), (437_090, 318_270)]
+  expect frozen_for(2, later) == [(412_000, 300_000), (424_360, 300_000), (437_090, 309_000)]
+  expect frozen_for(each(3, 4, 9999), later).map(pair => pair.1) == [300_000, 300_000, 300_000]
+}
+
+test "a frozen year takes in its additions, and an exempt sale changes nothing" {
+  later = [TaxYear { ..rising, additions: 50_000 }, TaxYear { ..rising_in(2023), sale: :exempt }]
+  expect frozen_for(2, later) == [(462_000, 350_000), (475_860, 350_000)]
+}
+
+test "whatever lowers a frozen year stands, and the freeze goes on from there" {
+  fallen = each(
+    TaxYear { ..rising, inflation_percent: -10 },
+    TaxYear { ..rising, market_value: 270_000 },
+    TaxYear { ..rising, decision: Decision { corrected_market_value: 270_000 } },
+  )
+  expect frozen_for(2, [fallen, rising_in(2023)]).map(pair => pair.1) == [270_000, 270_000]
+}
+
+test "a resetting sale ends the freeze for good" {
+  sold = TaxYear { year: 2022, market_value: 450_000, sale: :resetting }
+  expect frozen_for(3, [sold, rising_in(2023)]) == [(450_000, 450_000), (463_500, 463_500)]
+
+  decided = TaxYear { ..sold, decision: Decision { corrected_market_value: 400_000 } }
+  expect frozen_for(3, [decided, rising_in(2023)]) == [(450_000, 400_000), (463_500, 412_000)]
+}
+
+test "a buyer's appeal of the reset value keeps its freeze" {
+  var case = case_of(Appeal { ..appeal, freeze_years: 1 }, [rising])
+  case.years[0].sale = :resetting
+  expect pairs(case) == [(400_000, 300_000), (412_000, 300_000)]
+}
+
+test "a frozen year opens a gap where there was none" {
+  capped = Appeal { ..appeal, original_taxable_value: 250_000, freeze_years: 1 }
+  expect pairs(case_of(capped, [rising])) == [(250_000, 250_000), (257_500, 250_000)]
+  expect frozen_for(2, [TaxYear { ..rising, market_value: 200_000 }, rising_in(2023)])
+    == [(200_000, 200_000), (206_000, 200_000)]
+}
