@@ -75,6 +75,52 @@ test "the JSON for two decisions that set the taxable value, one of them in vain
   expect answer(set_values, as_json: true) == set_values_report
 }
 
+const freeze: Str = embed "../examples/freeze.json"
+const freeze_statement: Str = embed "../examples/freeze.txt"
+
+test "a freeze of two years" with scenarios {
+  with_tool(() => {
+    expect run_command("", input: freeze) == CommandResult { stdout: freeze_statement }
+  })
+}
+
+const frozen_addition: Str = embed "golden/frozen_addition.json"
+const frozen_addition_statement: Str = embed "golden/frozen_addition.txt"
+
+test "the statement for a freeze with an addition and an exempt sale in it" {
+  expect answer(frozen_addition, as_json: false) == frozen_addition_statement
+}
+
+const frozen_fall: Str = embed "golden/frozen_fall.json"
+const frozen_fall_statement: Str = embed "golden/frozen_fall.txt"
+
+test "the statement for a freeze in which the values meet, and part again" {
+  expect answer(frozen_fall, as_json: false) == frozen_fall_statement
+}
+
+const frozen_decisions: Str = embed "golden/frozen_decisions.json"
+const frozen_decisions_statement: Str = embed "golden/frozen_decisions.txt"
+
+test "the statement for later decisions in frozen years" {
+  expect answer(frozen_decisions, as_json: false) == frozen_decisions_statement
+}
+
+const frozen_gap: Str = embed "golden/frozen_gap.json"
+const frozen_gap_report: Str = embed "golden/frozen_gap.report.json"
+
+test "the JSON for a freeze that opens the first gap, and reaches past the last year" {
+  expect answer(frozen_gap, as_json: true) == frozen_gap_report
+}
+
+const no_freeze: Str = embed "golden/no_freeze.json"
+const no_freeze_statement: Str = embed "golden/no_freeze.txt"
+
+test "a freeze of 0 years is none" {
+  expect answer(no_freeze, as_json: false) == no_freeze_statement
+  expect answer(house.replace("340000", `340000, "freeze_years": 0`), as_json: false)
+    == house_statement
+}
+
 fn compact_report(input: Str) -> Text { answer(input, as_json: true).words().list().join("") }
 
 // Reading a report back as a Report wouldn't notice that a name had changed.
@@ -299,6 +345,30 @@ test "a decision that can't stand is refused, with its year" with scenarios {
       "575000",
       `575000, "decision": {"corrected_taxable_value": 320000}`,
       `"years[4].decision.corrected_market_value": is needed`,
+    )
+  })
+}
+
+test "a freeze that's out of range, isn't whole or is in a later decision is refused"
+    with scenarios {
+  with_tool(() => {
+    for count in ["-1", "10000"] {
+      expect_refusal(
+        "340000",
+        `340000, "freeze_years": ` + count,
+        `"appeal.freeze_years": must be 0 to 9999`,
+      )
+    }
+
+    expect_refusal(
+      "340000",
+      `340000, "freeze_years": 2.5`,
+      `"appeal.freeze_years": must be a whole number`,
+    )
+    expect_refusal(
+      "575000",
+      `575000, "decision": {"corrected_market_value": 330000, "freeze_years": 2}`,
+      `"years[4].decision": line 26: the name at column 91 isn't allowed here`,
     )
   })
 }
