@@ -60,6 +60,17 @@ pub spec fn rests_on_possible_values(case: Case) -> Bool {
   }
 }
 
+// In a frozen year the corrected value rises by no more than what's added to the house.
+pub spec fn holds_frozen_years(case: Case, years: [RebuiltYear]) -> Bool {
+  years.size == case.years.size and every at in 1..years.size {
+    if at <= case.appeal.freeze_years
+        and every sold in 1..at + 1 { case.years[sold].sale != :resetting } {
+      years[at].taxable_value.corrected
+        <= years[at - 1].taxable_value.corrected + case.years[at].additions
+    }
+  }
+}
+
 // From a reset until the next decision, no value is changed and nothing is saved, whatever was
 // paid. A reset in the appeal's own year doesn't count, since it's the reset value that was
 // appealed.
@@ -125,11 +136,11 @@ pub spec fn lasts_as_said(report: Report) -> Bool {
   }
 }
 
-// Once the two values meet, they part again only in a year that has a decision.
-pub spec fn parts_only_at_decisions(case: Case, years: [RebuiltYear]) -> Bool {
+// Once the two values meet, they part again only in a year that has a decision or is frozen.
+pub spec fn parts_only_if_decided_or_frozen(case: Case, years: [RebuiltYear]) -> Bool {
   years.size == case.years.size and every at in 1..years.size {
     if gap_of(years[at - 1].taxable_value) == 0 and gap_of(years[at].taxable_value) != 0 {
-      case.years[at].decision is not none
+      case.years[at].decision is not none or values.freeze_reaches(case, at)
     }
   }
 }

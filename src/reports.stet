@@ -48,12 +48,13 @@ pub fn rebuild(case: Case) -> Report {
   claim if succeeds { is_sound(case) and follows_the_rules(case, result) }
   claim if succeeds { stays_under_market(case, result.years) }
   claim if succeeds { rests_on_possible_values(case) }
+  claim if succeeds { holds_frozen_years(case, result.years) }
   claim if succeeds { stops_at_resets(case, result.years) }
   claim if succeeds { refunds_no_old_year(case, result.years) }
   claim if succeeds { harms_nobody(result.years) }
   claim if succeeds { blames_rounding_truly(case, result) }
   claim if succeeds { lasts_as_said(result) }
-  claim if succeeds { parts_only_at_decisions(case, result.years) }
+  claim if succeeds { parts_only_if_decided_or_frozen(case, result.years) }
   claim if succeeds { adds_up(result) }
   claim if succeeds { decisions.are_shares_for(case, case.years, result.decisions) }
   claim if succeeds { shares_add_up(result) }

@@ -39,6 +39,7 @@ pub fn carry_through(case: Case, through: Int) -> List<Values> {
     invariant history.size == at
       and values == history[at - 1]
       and is_carried(case, through, history)
+    invariant is_frozen == (through >= case.appeal.year and freeze_reaches(case, at - 1))
 
     facts = case.years[at]
 
@@ -67,8 +68,9 @@ pub spec fn is_carried(case: Case, through: Int, history: [Values]) -> Bool {
     and every at in 1..history.size {
       facts = case.years[at]
       (last, this) = (history[at - 1], history[at])
+      ceiling = ceiling_at(case, through, at, last.corrected)
       follows(case.rules, last.original, facts, facts.market_value, this.original)
-        and follows(case.rules, last.corrected, facts, ceiling_of(facts, through), this.corrected)
+        and follows(case.rules, last.corrected, facts, ceiling, this.corrected)
     }
 }
 
@@ -78,7 +80,24 @@ pub spec fn first_value(appeal: Appeal, through: Int) -> Int {
     else min(appeal.original_taxable_value, appeal.corrected_market_value)
 }
 
-// The most that a later year's corrected value may be: its market value, and whatever is decided.
+// Says that the freeze hasn't ended by the year at `at`, either by its length or by a resetting
+// sale.
+pub spec fn freeze_reaches(case: Case, at: Int) -> Bool {
+  at <= case.appeal.freeze_years and every sold in 1..case.years.size {
+    if sold <= at { case.years[sold].sale != :resetting }
+  }
+}
+
+// The most that the corrected value may be in the later year at `at`, if last year's was
+// `previous`.
+pub spec fn ceiling_at(case: Case, through: Int, at: Int, previous: Int) -> Int {
+  facts = case.years.get(at) else return 0
+  ceiling = ceiling_of(facts, through)
+  is_frozen = through >= case.appeal.year and freeze_reaches(case, at)
+  if is_frozen { min(ceiling, previous + facts.additions) } else { ceiling }
+}
+
+// The same, apart from the freeze: the year's market value, and whatever is decided.
 pub spec fn ceiling_of(facts: TaxYear, through: Int) -> Int {
   if facts.year > through { return facts.market_value }
   won = facts.decision else return facts.market_value
@@ -94,9 +113,11 @@ pub proof fn carried_history_is_safe(case: Case, through: Int, history: [Values]
     history[at].corrected <= history[at].original <= case.years[at].market_value
   }
 
-  // Only a decision opens a gap that has closed.
+  // Only a decision or the freeze opens a gap that has closed.
   claim every at in 1..history.size {
-    if case.years[at].decision is none and gap_of(history[at - 1]) == 0 { gap_of(history[at]) == 0 }
+    if gap_of(history[at - 1]) == 0 and gap_of(history[at]) != 0 {
+      case.years[at].decision is not none or freeze_reaches(case, at)
+    }
   }
 
   claim every sold in 1..history.size {
@@ -124,8 +145,8 @@ pub spec fn value_through(case: Case, through: Int, at: Int) -> Int {
   claim 0 <= result <= 1_000_000_000_000
 
   if not (0 < at < case.years.size) { return first_value(case.appeal, through) }
-  facts = case.years[at]
-  highest_value(case.rules, value_through(case, through, at - 1), facts, ceiling_of(facts, through))
+  previous = value_through(case, through, at - 1)
+  highest_value(case.rules, previous, case.years[at], ceiling_at(case, through, at, previous))
 }
 
 pub spec fn highest_value(rules: Rules, previous: Int, facts: TaxYear, ceiling: Int) -> Int {
@@ -200,7 +221,8 @@ pub fn next_value(rules: Rules, previous: Dollars, facts: TaxYear) -> Dollars {
 }
 
 // Says that a value is the ceiling after a reset, and otherwise is the highest that neither breaks
-// the cap nor passes the ceiling. That's the market value, unless a decision lowers it.
+// the cap nor passes the ceiling. That's the market value, unless a decision or the freeze lowers
+// it.
 pub spec fn follows(rules: Rules, previous: Int, facts: TaxYear, ceiling: Int, value: Int) -> Bool {
   if facts.sale == :resetting { return value == ceiling }
   value <= ceiling
