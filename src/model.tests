@@ -340,6 +340,23 @@ test "winning later years changes no earlier year, and no earlier share" (drawn:
   }
 }
 
+test "a longer freeze lowers no refund, and keeps the original values and the first year" (
+  drawn: Drawn,
+  more_years: Tiny,
+) {
+  for property in Property.all {
+    var case = checked_case_of(drawn, property)
+    shorter = reports.rebuild(case)
+    case.appeal.freeze_years += more_years
+    longer = reports.rebuild(case)
+    expect longer.years[0] == shorter.years[0]
+    for at, rebuilt in longer.years {
+      expect rebuilt.taxable_value.original == shorter.years[at].taxable_value.original
+      expect rebuilt.total.refund >= shorter.years[at].total.refund
+    }
+  }
+}
+
 // One thing to check, as the JSON has it and as the statement words it.
 data Pointed { entry: Text, line: Text }
 

@@ -1,0 +1,98 @@
+// Proves that a longer freeze never makes the refund smaller, and changes neither an original value
+// nor the appeal's own year.
+part of reports
+
+// The shorter freeze may be of 0 years, which is none.
+pub proof fn a_longer_freeze_only_helps(case: Case, longer: Case) {
+  require differ_only_in_a_longer_freeze(case, longer)
+
+  claim if rebuild(case) returns report and rebuild(longer) returns longer_report {
+    keeps_what_is_not_frozen(report, longer_report)
+      and report.total.refund <= longer_report.total.refund
+  }
+
+  if rebuild(case) returns report and rebuild(longer) returns longer_report {
+    unfrozen_parts_agree(case, longer, report, longer_report)
+    refund_only_grows(case, longer, report, longer_report)
+  }
+}
+
+pub spec fn differ_only_in_a_longer_freeze(case: Case, longer: Case) -> Bool {
+  case.rules == longer.rules
+    and case.years == longer.years
+    and case.appeal == cases.Appeal { ..longer.appeal, freeze_years: case.appeal.freeze_years }
+    and case.appeal.freeze_years <= longer.appeal.freeze_years
+}
+
+// Both reports have the same first year, bills and all, and the same original value in each year.
+pub spec fn keeps_what_is_not_frozen(report: Report, other: Report) -> Bool {
+  1 <= report.years.size == other.years.size
+    and report.years[0] == other.years[0]
+    and every at in 0..report.years.size {
+      report.years[at].taxable_value.original == other.years[at].taxable_value.original
+    }
+}
+
+proof fn unfrozen_parts_agree(case: Case, longer: Case, report: Report, longer_report: Report) {
+  require differ_only_in_a_longer_freeze(case, longer)
+  require is_report_for(case, report), is_report_for(longer, longer_report)
+
+  claim keeps_what_is_not_frozen(report, longer_report)
+
+  through = case.appeal.year + case.years.size - 1
+  values.carried_history_is_unique(case, through, report.years.map(each => each.taxable_value))
+  values.carried_history_is_unique(
+    longer,
+    through,
+    longer_report.years.map(each => each.taxable_value),
+  )
+  only_one_year_fits(case, case.years[0], report.years[0], longer_report.years[0])
+  prove every at in 0..case.years.size {
+    report.years[at].taxable_value.original == longer_report.years[at].taxable_value.original
+  } by {
+    a_longer_freeze_only_lowers(case, longer, case.appeal.year - 1, at)
+  }
+}
+
+proof fn refund_only_grows(case: Case, longer: Case, report: Report, longer_report: Report) {
+  require differ_only_in_a_longer_freeze(case, longer)
+  require is_report_for(case, report), is_report_for(longer, longer_report)
+
+  claim report.total.refund <= longer_report.total.refund
+
+  through = case.appeal.year + case.years.size - 1
+  history = report.years.map(each => each.taxable_value)
+  longer_history = longer_report.years.map(each => each.taxable_value)
+  total_is_through_last_year(case, history, report.years, report.total)
+  total_is_through_last_year(longer, longer_history, longer_report.years, longer_report.total)
+  prove every at in 0..case.years.size {
+    decisions.cents_in_year(case, through, :refund, at)
+      <= decisions.cents_in_year(longer, through, :refund, at)
+  } by {
+    a_years_refund_only_grows(case, longer, through, at)
+  }
+}
+
+proof fn a_years_refund_only_grows(case: Case, longer: Case, through: Int, at: Int) {
+  require differ_only_in_a_longer_freeze(case, longer), cases.can_be_carried(case)
+  require 0 <= at < case.years.size
+
+  claim decisions.cents_in_year(case, through, :refund, at)
+    <= decisions.cents_in_year(longer, through, :refund, at)
+
+  a_longer_freeze_only_lowers(case, longer, case.appeal.year - 1, at)
+  a_longer_freeze_only_lowers(case, longer, through, at)
+}
+
+// With `through` before the appeal's year, these are the original values.
+proof fn a_longer_freeze_only_lowers(case: Case, longer: Case, through: Int, at: Int) {
+  require differ_only_in_a_longer_freeze(case, longer), cases.can_be_carried(case)
+  require 0 <= at < case.years.size
+
+  spec before = values.value_through(case, through, at)
+  spec after = values.value_through(longer, through, at)
+  claim after <= before
+  claim if through < case.appeal.year { after == before }
+
+  if at > 0 { a_longer_freeze_only_lowers(case, longer, through, at - 1) }
+}
