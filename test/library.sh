@@ -38,6 +38,11 @@ fn main() {
   short: Doubt = :payment_differs(Payment { year: 2025, body: "School" })
   if appeals.rebuild(case).to_check != [short] { panic("the short payment isn't pointed out") }
 
+  var frozen = copy case
+  frozen.appeal.freeze_years = 1
+  held = appeals.rebuild(frozen).years[1].taxable_value.corrected
+  if held != 340_000 { panic("the freeze doesn't hold the value") }
+
   var won = copy case
   won.years[1].decision =
     Decision { corrected_market_value: 400_000, corrected_taxable_value: 400_000 }

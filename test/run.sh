@@ -65,6 +65,20 @@ expect_exit 0 "$PROGRAM" decided.json
 expect_text out 'The refund is $220,000.00.'
 expect_text out '101    not yet       200.00    0.00      197,780.00'
 
+# With a cap of 3%, a freeze holds the values just as still, until it ends.
+with_freeze() {
+  sed -e 's/"cap_percent": 0/"cap_percent": 3/' -e "s/\"claim_year\"/\"freeze_years\": $1, &/" decided.json
+}
+
+mv out unfrozen
+with_freeze 9999 > frozen.json
+expect_exit 0 "$PROGRAM" frozen.json
+cmp unfrozen out
+
+with_freeze 9997 > thawed.json
+expect_exit 0 "$PROGRAM" thawed.json
+expect_text out 'in 9999 the taxable value is still $101,300 lower.'
+
 with_decisions 102 > too_many.json
 expect_exit 1 "$PROGRAM" too_many.json
 expect_text err 'the decision in 102 is one too many: a case may have 100 after the appeal'
