@@ -66,6 +66,7 @@ its worth, give that fraction as the market value.
 | `appeal.original_taxable_value` | The value on that year's roll |
 | `appeal.corrected_market_value` | The market value that the appeal proved |
 | `appeal.corrected_taxable_value` | Optional, for a decision that sets it. Otherwise it's the lower of the two above |
+| `appeal.freeze_years` | Optional. How many years after the appeal's are [frozen](#a-freeze), from 0 to 9999 |
 | `years` | The appeal's year and each later one, in order. Add future years to look ahead |
 | `year`, `market_value` | The market value as it was assessed, with any additions in it |
 | `inflation_percent` | Optional. It takes the place of the cap if it's lower, and may be negative |
@@ -90,6 +91,40 @@ A case is refused if a body is named "Total", or anything alike, such as "TOTAL 
 total would refund each levy twice. This can't catch a total under another name, such as "Amount due".
 A name that's only spacing and invisible characters is refused as blank.
 
+## A freeze
+
+In some states, and in many settlements, the value that was won is held for a few years. Give the
+`appeal` a `freeze_years`, in JSON or in the library. With 2, an appeal of 2021 freezes 2022 and
+2023, as in [examples/freeze.json](examples/freeze.json):
+
+    tmp/main examples/freeze.json
+
+Its statement, [examples/freeze.txt](examples/freeze.txt), has these values. The refund is $6,654.92,
+and would be $5,170.94 without the freeze.
+
+    Taxable value
+    Year   Market  Original  Corrected  Difference
+    2021  340,000   400,000    340,000      60,000
+    2022  450,000   412,000    340,000      72,000
+    2023  480,000   424,360    340,000      84,360
+    2024  500,000   437,090    350,200      86,890
+    2025  520,000   450,202    360,706      89,496
+
+- In a frozen year, the corrected taxable value is no more than last year's plus this year's
+  additions. If the market, falling prices or a later decision give less, the lower stands, and the
+  freeze goes on from it. The original values don't change.
+- Afterward, the cap starts from the last frozen value, with no catching up.
+- Years that are too old for a refund count toward the freeze, and it may reach past the case's last.
+- **A resetting sale after the appeal's year ends the freeze for good,** from the sale's year on,
+  since no correction carries past one. An exempt sale doesn't.
+- A frozen year can open a gap, even if the appeal lowered no taxable value in its own year, or the
+  two values had met. So list every frozen year: if the last year that's given has no gap, "To check"
+  doesn't ask for later ones.
+- The freeze counts in the appeal's share, and later decisions' shares are what they add to that.
+
+A `freeze_years` that's out of range or isn't a whole number is refused, and so is one in a later
+decision.
+
 ## Later decisions
 
 A wrong floor area is in every later assessment too, so a settlement often covers several years.
@@ -102,8 +137,8 @@ Enter the first as the `appeal`, and give each of the others a `decision`:
 In the library, that field is `decision: Decision { corrected_market_value: 353_600 }`.
 
 - That year's corrected taxable value is first worked out as usual, with the cap, additions and any
-  reset. It's then lowered to the decision's market value, and to any taxable value that it sets,
-  where those are lower. It's never raised, and later years carry on from it.
+  reset or freeze. It's then lowered to the decision's market value, and to any taxable value that it
+  sets, where those are lower. It's never raised, and later years carry on from it.
 - The report gives the corrected market value for that year. The original values don't change, and
   additions are still checked against the `market_value` that's given.
 - A resetting sale ends every earlier decision. One in the sale's year, or later, starts afresh.
@@ -178,8 +213,10 @@ These are proved of every report that it returns:
   year of the appeal or of a later decision, the report gives the corrected market value, so the
   original taxable value may be above that.
 - No year's additions are above the market value that was given for it.
-- Each later value is exactly what the cap, the additions, the resets and the decisions allow, in
-  old years too.
+- Each later value is exactly what the cap, the additions, the resets, the freeze and the decisions
+  allow, in old years too.
+- In a frozen year, the corrected value rises by no more than that year's additions. A resetting sale
+  after the appeal's year ends the freeze.
 - From a resetting sale after the appeal's year, no value is changed and nothing is saved until the
   next decision, and no earlier decision's benefit lasts into the sale's year. A sale in the
   appeal's own year doesn't stop the correction.
@@ -193,7 +230,7 @@ These are proved of every report that it returns:
 - No body gets two bills in a year, or two totals, under names that are spelled alike, and none has
   a name like "Total". Which names count as alike, such as "County" and "county ", is only tested.
 - The benefit is said to run out in the year after the last that has a gap. Once the two values
-  meet, they part again only in a year that has a decision.
+  meet, they part again only in a year that has a decision or is frozen.
 - Its cause is a sale if one reset that year, or else the market value that the report gives, if the
   corrected value is at it. Otherwise it's rounding, and prices did fall enough that year to shrink
   the gap below a dollar.
@@ -205,6 +242,10 @@ These are proved of every report that it returns:
 
 src/earlier_years.stet proves that adding, changing or removing later decisions changes no entry in
 `years` or `decisions` from before the first of them, if both cases get a report.
+
+src/longer_freezes.stet proves that adding a freeze, or making it longer, never makes the total
+`refund` smaller, and changes no original taxable value and nothing in the appeal's own entry in
+`years`, if both cases get a report.
 
 It's also proved that `rebuild` always ends, and never panics. It returns a report for every case
 that passes the checks in src/cases.stet and has up to 92,233 levies. It refuses every case that
@@ -223,8 +264,9 @@ The proofs start at the `Case` and stop at the `Report` or the `Problem`. These 
 - The library example above, and the lines quoted from the statements.
 
 The tests also compare reports with a plain model, on generated cases with values up to a trillion
-dollars, fractional percents, later decisions and decisions that set the taxable value. They run the
-built command on 9,999 years of 20 bodies, with 100 later decisions and with none.
+dollars, fractional percents, freezes, later decisions and decisions that set the taxable value. They
+run the built command on 9,999 years of 20 bodies, with 100 later decisions and with none, and with
+the longest freeze.
 Nothing has been compared with real tax bills.
 
 The ranges of numbers, and that a body's name isn't blank, are checked at run time. The command
