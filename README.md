@@ -207,45 +207,54 @@ given. A body that's left out of every year can't be noticed.
 ## What's proved, and what's tested
 
 The claims are on `rebuild` in src/reports.stet, which both the command and `appeals.rebuild` call.
-These are proved of every report that it returns:
+These are proved of every report that it returns.
 
-- Taxable value never exceeds that year's market value, with the decisions or without them. In the
-  year of the appeal or of a later decision, the report gives the corrected market value, so the
-  original taxable value may be above that.
+Values:
+
+- Taxable value never exceeds that year's market value. The original value is held to the market
+  value that was given, and the corrected value to the one in the report, which a win may have lowered.
 - No year's additions are above the market value that was given for it.
-- Each later value is exactly what the cap, the additions, the resets, the freeze and the decisions
-  allow, in old years too.
-- In a frozen year, the corrected value rises by no more than that year's additions. A resetting sale
-  after the appeal's year ends the freeze.
-- From a resetting sale after the appeal's year, no value is changed and nothing is saved until the
-  next decision, and no earlier decision's benefit lasts into the sale's year. A sale in the
-  appeal's own year doesn't stop the correction.
+- Each year's values are exactly what the rules above give, even in a year that's too old to refund.
+- In a frozen year, the corrected value rises by no more than that year's additions.
+- A resetting sale after the appeal's year ends the freeze, and the benefit of every earlier decision.
+  From the sale's year until the next decision, the two values are equal and nothing is saved. A sale
+  in the appeal's own year ends nothing.
+- Once the two values meet, they part again only in a year that has a decision or is frozen.
+
+Money:
+
 - Each tax is exactly what that body's rate and exemptions give, once it's rounded.
 - A year that's too old refunds nothing. Any other refunds exactly the saving that was paid.
-- No value or tax goes up. No refund is negative, or more than that body was paid, or more than the
-  decisions saved.
+- Winning never raises a value or a tax. No refund is negative, or more than that body was paid, or
+  more than the decisions saved.
 - The `refund`, `unpaid` and `too_old` totals add up to the cent. Each year's and each body's are the
   sums of its own bills, and the years and the bodies both add up to the grand total.
+- `decisions` has the appeal and each later decision, in order. Each one's share is exactly what it
+  adds to the earlier ones. The shares add up to the total, to the cent, and none is negative.
+
+The rest of the report:
+
+- The benefit runs out in the year after the last that has a gap. Each decision's benefit does the
+  same, by the gap that it adds.
+- The cause that's given is a resetting sale, if that year had one. If not, it's the market value, if
+  the corrected value has reached it. Otherwise it's rounding, and for the whole case's benefit it's
+  proved that falling prices did shrink the gap below a dollar.
 - The bodies listed are just those that have a levy, each once, in the order that they first appear.
-- No body gets two bills in a year, or two totals, under names that are spelled alike, and none has
-  a name like "Total". Which names count as alike, such as "County" and "county ", is only tested.
-- The benefit is said to run out in the year after the last that has a gap. Once the two values
-  meet, they part again only in a year that has a decision or is frozen.
-- Its cause is a sale if one reset that year, or else the market value that the report gives, if the
-  corrected value is at it. Otherwise it's rounding, and prices did fall enough that year to shrink
-  the gap below a dollar.
-- `decisions` has the appeal and each later decision, in order. Each `saving` is exactly what that
-  decision adds to the earlier ones, and each `benefit` describes the gap that it adds.
-- The shares add up to the total, to the cent, and no part of one is negative.
-- Each entry in `to_check` is true of the case, with a missing body's first year and count, and
-  nothing that fits the table above is left out.
+- No two bodies have names that count as alike, no body has two bills in a year, and no name counts
+  as "Total". Which names count as alike is only tested. "County" and "county " do, but "SD 12" and
+  "SD12" don't, nor do "Total" and "Total:". A levy that's entered again under a name that doesn't
+  count as alike is refunded twice.
+- Each entry in `to_check` is true of the case, and nothing that fits the table above is left out.
+  An empty list doesn't prove that the case is complete: it can miss a body that's in no year, or
+  [frozen years](#a-freeze) that weren't given.
 
-src/earlier_years.stet proves that adding, changing or removing later decisions changes no entry in
-`years` or `decisions` from before the first of them, if both cases get a report.
+Two more rules compare a case with a changed one, and are proved wherever both get a report:
 
-src/longer_freezes.stet proves that adding a freeze, or making it longer, never makes the total
-`refund` smaller, and changes no original taxable value and nothing in the appeal's own entry in
-`years`, if both cases get a report.
+- Adding, changing or removing a later decision changes no earlier year's entry in `years`, and no
+  earlier decision's share (src/earlier_years.stet).
+- Adding a freeze, or making it longer, never makes the total `refund` smaller, though a later
+  decision's share may shrink. It changes no original value, and nothing in the appeal's own entry in
+  `years` (src/longer_freezes.stet).
 
 It's also proved that `rebuild` always ends, and never panics. It returns a report for every case
 that passes the checks in src/cases.stet and has up to 92,233 levies. It refuses every case that
