@@ -166,6 +166,20 @@ test "the JSON of a case that stops early doesn't pass for complete" {
   )
 }
 
+const stops_frozen: Str = embed "golden/stops_frozen.json"
+const stops_frozen_statement: Str = embed "golden/stops_frozen.txt"
+
+test "a case that stops inside a freeze doesn't pass for complete, even with no gap" {
+  expect answer(stops_frozen, as_json: false) == stops_frozen_statement
+}
+
+const stops_frozen_old: Str = embed "golden/stops_frozen_old.json"
+const stops_frozen_old_report: Str = embed "golden/stops_frozen_old.report.json"
+
+test "the JSON asks for the years after a freeze, even if its own last year is too old" {
+  expect answer(stops_frozen_old, as_json: true) == stops_frozen_old_report
+}
+
 test "a levy that's forgotten doesn't lower the refund in silence" {
   var case = json.decode<Case>(house)
   case.years[3].levies.retain(levy => levy.body != "School")
