@@ -357,6 +357,37 @@ test "a longer freeze lowers no refund, and keeps the original values and the fi
   }
 }
 
+// Drawn levies often refund nothing. With this one, each dollar of a gap is a dollar of refund.
+fn with_every_gap_refunded(take case: Case) -> Case {
+  levy = Levy { body: "city", mills: 1000, paid: 1_000_000_000_000 }
+  for edit facts in case.years { facts.levies = [levy] }
+  case
+}
+
+fn expect_lost_years_asked_for(case: Case) {
+  years = case.years.filter(facts => facts.year <= case.appeal.claim_year)
+  for kept in 1..years.size {
+    whole = reports.rebuild(without_decisions(Case { ..case, years }, kept))
+    stopped = reports.rebuild(Case { ..case, years: years[..kept] })
+    asked_for =
+      stopped.to_check.filter(doubt => doubt is :year_not_given(_)).map(doubt => doubt.year())
+    added = whole.years.filter(rebuilt => asked_for.has(rebuilt.year))
+    expect stopped.total.refund.units + added.sum(rebuilt => rebuilt.total.refund.units)
+      == whole.total.refund.units
+  }
+}
+
+test "wherever a case stops, it asks for each year up to the claim's that has a refund" (
+  drawn: Drawn,
+) {
+  // An appeal that lowers nothing in its own year is seldom drawn.
+  for tried in [drawn, Drawn { ..drawn, overvalued_by: 0, lowered_by_decision: none }] {
+    for property in Property.all {
+      expect_lost_years_asked_for(with_every_gap_refunded(checked_case_of(tried, property)))
+    }
+  }
+}
+
 // One thing to check, as the JSON has it and as the statement words it.
 data Pointed { entry: Text, line: Text }
 

@@ -1,5 +1,5 @@
 // Rebuilds a whole case: `rebuild` takes a cases.Case, and returns what the appeal is worth.
-part promises, earlier_years, longer_freezes
+part promises, earlier_years, longer_freezes, added_years
 
 import json { Json }
 import ./amounts { Dollars, Year }
