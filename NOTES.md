@@ -1,8 +1,7 @@
 # Notes
 
 ## Open questions
-- Should a freeze outlast a sale that resets the value? The freeze's ticket makes no exception for
-  one, but rule 3 says that no correction carries past it. Rule 3 is kept, so the sale ends the freeze.
+None.
 
 ## Rules that must always hold
 1. My taxable value is never above that year's market value.
@@ -17,6 +16,8 @@
 10. Winning a later year never changes an earlier year, or an earlier decision's share.
 11. A freeze never changes an original value, or the appeal's own year.
 12. A longer freeze never makes my refund smaller.
+13. If no year is listed as not given, then adding the years up to my claim's, with no new decision,
+    never changes my refund.
 
 ## Other rules
 - A fall in the market lowers the base for good: each year's cap starts from last year's taxable
@@ -35,8 +36,8 @@
   decision in that year or later doesn't bring it back. An exempt sale leaves the freeze in place, and
   so does a resetting one in the appeal's own year.
 - The freeze counts in the appeal's share. So a longer one can make a later decision's share smaller.
-- "To check" goes by the gaps in the years that are given. If the last has no gap, later years aren't
-  asked for, even if they're frozen and might open one.
+- A case that stops while the freeze is running is asked for each refundable year up to the claim's,
+  frozen or not. No year after the claim's is asked for, though one that's given can be refunded.
 - Only the decisions' saving is refunded, and only so far as it was paid. A payment above the rebuilt
   bill is pointed out, but not refunded.
 - The time for a refund is counted in whole tax years before the claim's, not from each payment.

@@ -118,8 +118,8 @@ and would be $5,170.94 without the freeze.
 - **A resetting sale after the appeal's year ends the freeze for good,** from the sale's year on,
   since no correction carries past one. An exempt sale doesn't.
 - A frozen year can open a gap, even if the appeal lowered no taxable value in its own year, or the
-  two values had met. So list every frozen year: if the last year that's given has no gap, "To check"
-  doesn't ask for later ones.
+  two values had met. So if the freeze covers the year after the last that's given, "To check" asks
+  for the later years, as it does when a gap is still open.
 - The freeze counts in the appeal's share, and later decisions' shares are what they add to that.
 
 A `freeze_years` that's out of range or isn't a whole number is refused, and so is one in a later
@@ -197,7 +197,7 @@ missing bodies, in the order that they first appear in the case.
 | `set_value_not_used` | `set_value` | A later decision sets a taxable value above the one that its year ends up with. The lower stands |
 | `payment_differs` | `body` | A payment isn't the rebuilt original tax |
 | `no_levies` | | A refundable year has a gap in taxable value, but no levies |
-| `year_not_given` | | The case stops, with a gap still open, short of a refundable year up to the claim's |
+| `year_not_given` | | The case stops short of a refundable year up to the claim's, with a gap still open or the freeze still running |
 | `missing_body` | `body`, `later_years` | A body has a levy somewhere in the case, but not in a refundable year that has a gap and other levies |
 
 A missing body is pointed out once, at the first year that it's missing from, and `later_years`
@@ -245,16 +245,17 @@ The rest of the report:
   "SD12" don't, nor do "Total" and "Total:". A levy that's entered again under a name that doesn't
   count as alike is refunded twice.
 - Each entry in `to_check` is true of the case, and nothing that fits the table above is left out.
-  An empty list doesn't prove that the case is complete: it can miss a body that's in no year, or
-  [frozen years](#a-freeze) that weren't given.
+  An empty list doesn't prove that the case is complete: it can miss a body that's in no year.
 
-Two more rules compare a case with a changed one, and are proved wherever both get a report:
+Three more rules compare a case with a changed one, and are proved wherever both get a report:
 
 - Adding, changing or removing a later decision changes no earlier year's entry in `years`, and no
   earlier decision's share (src/earlier_years.stet).
 - Adding a freeze, or making it longer, never makes the total `refund` smaller, though a later
   decision's share may shrink. It changes no original value, and nothing in the appeal's own entry in
   `years` (src/longer_freezes.stet).
+- If no year is listed as not given, then adding years up to the claim's, with no new decision, never
+  changes the total `refund` (src/added_years.stet).
 
 It's also proved that `rebuild` always ends, and never panics. It returns a report for every case
 that passes the checks in src/cases.stet and has up to 92,233 levies. It refuses every case that

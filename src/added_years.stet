@@ -55,6 +55,7 @@ proof fn refunds_agree(case: Case, longer: Case, report: Report, longer_report: 
 
   prove every at in given..longer.years.size { longer_report.years[at].total.refund == 0 } by {
     no_gap_opens(longer, longer_history, given, at)
+    no_gap_refunds_nothing(longer, longer.years[at], longer_report.years[at])
   }
 
   prove longer_report.years[..given] == report.years
@@ -94,4 +95,12 @@ proof fn no_gap_opens(case: Case, history: [Values], first: Int, at: Int) {
 
   values.carried_history_is_safe(case, through, history)
   if at > first { no_gap_opens(case, history, first, at - 1) }
+}
+
+proof fn no_gap_refunds_nothing(case: Case, facts: TaxYear, rebuilt: RebuiltYear) {
+  require is_year_for(case, facts, rebuilt.taxable_value, rebuilt),
+    gap_of(rebuilt.taxable_value) == 0
+  require is_total(rebuilt.total, rebuilt.bills.map(bill => bill.saving))
+
+  claim rebuilt.total.refund == 0
 }

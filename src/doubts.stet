@@ -9,10 +9,10 @@ import ./values { gap_of }
 // One entry under "To check".
 pub type Doubt =
   | set_value_not_used(SetValue)  // a later decision sets a taxable value, but a lower one stands
-  | payment_differs(Payment)  // a payment isn't the rebuilt original tax
-  | no_levies(WholeYear)  // a refundable year has a gap in taxable value, but no levies
-  | year_not_given(WholeYear)  // the case stops short of a refundable year, with a gap still open
-  | missing_body(MissingBody)  // a refundable year has a gap and other levies, but not this one
+  | payment_differs(Payment)      // a payment isn't the rebuilt original tax
+  | no_levies(WholeYear)          // a refundable year has a gap in taxable value, but no levies
+  | year_not_given(WholeYear)     // the case stops in a gap or a freeze, short of a refundable year
+  | missing_body(MissingBody)     // a refundable year has a gap and other levies, but not this one
 
 pub Doubt is Json { tag = :member("kind") }
 
@@ -65,7 +65,7 @@ pub spec fn is_about_bills(doubt: Doubt, rebuilt: RebuiltYear) -> Bool {
 }
 
 pub spec fn is_not_given(year: Int, case: Case, last: RebuiltYear) -> Bool {
-  gap_of(last.taxable_value) != 0
+  (gap_of(last.taxable_value) != 0 or values.freeze_reaches(case, case.years.size))
     and year > last.year
     and 0 <= case.appeal.claim_year - year <= case.rules.refund_years
 }
@@ -213,11 +213,14 @@ fn count_presences(years: [RebuiltYear]) -> Map<Text, Presence> {
 }
 
 fn years_not_given(case: Case, last: RebuiltYear) -> List<Doubt> {
+  require not case.years.is_empty()
+
   claim every doubt: Doubt {
     result.has(doubt) == (doubt is :year_not_given(whole) and is_not_given(whole.year, case, last))
   }
 
-  if last.taxable_value.gap() == 0 { return [] }
+  // A frozen year can open a gap, which may then outlast the freeze.
+  if last.taxable_value.gap() == 0 and not values.is_freeze_running(case) { return [] }
 
   var found = List<Doubt>()
   for year in last.year + 1..case.appeal.claim_year + 1 {

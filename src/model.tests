@@ -461,8 +461,12 @@ fn model_to_check(case: Case) -> List<Pointed> {
   }
 
   for year in case.appeal.year + case.years.size..=case.appeal.claim_year {
-    if is_in_time(case, year) and model_gap(case, case.years.size - 1) > 0 {
+    if not is_in_time(case, year) { continue }
+    if model_gap(case, case.years.size - 1) > 0 {
       words = "the benefit may have lasted, but this year wasn't given"
+      found.push(pointed("year_not_given", year, "", words))
+    } else if model_is_frozen(case, case.appeal.year + case.years.size) {
+      words = "the freeze may lower the value, but this year wasn't given"
       found.push(pointed("year_not_given", year, "", words))
     }
   }

@@ -134,8 +134,7 @@ fn doubt_lines(report: Report) -> Text {
         bills_by_payment.get(payment) else panic("a payment that's pointed out has a bill"),
       )
       :no_levies(each) => "{each.year}: the taxable value is lower, but no levies were given.\n"
-      :year_not_given(each) =>
-        "{each.year}: the benefit may have lasted, but this year wasn't given.\n"
+      :year_not_given(each) => not_given_line(each.year, report.benefit)
       :missing_body(missing) => missing_body_line(missing)
     })
   }
@@ -166,6 +165,17 @@ fn mispaid_bills(years: [RebuiltYear]) -> Map<Payment, Bill> {
 fn payment_line(year: Year, bill: Bill) -> Text {
   "{year}: {printf.replace_control_chars(bill.body)} was paid ${money(bill.paid)}, "
     + "but its original tax works out to ${money(bill.original_tax)}.\n"
+}
+
+// If the last year has no gap, only a freeze that's still running asks for more.
+fn not_given_line(year: Year, benefit: Benefit) -> Text {
+  reason = if benefit is :continues(_) {
+    "the benefit may have lasted"
+  } else {
+    "the freeze may lower the value"
+  }
+
+  "{year}: {reason}, but this year wasn't given.\n"
 }
 
 fn missing_body_line(missing: MissingBody) -> Text {

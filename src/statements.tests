@@ -122,6 +122,31 @@ test "a case that stops before the claim's year doesn't pass for complete" {
   ]
 }
 
+test "a freeze asks for more years until its length or a later resetting sale ends it" {
+  var case = case_with([Levy { body: "City", mills: 10, paid: 4000 }])
+  case.years[0].sale = each(:resetting, :exempt)
+  case.years.push(TaxYear { year: 2022, market_value: 300_000, sale: :exempt })
+  case.appeal.claim_year = 2024
+  case.appeal.freeze_years = 1
+  expect lines_to_check(case) is none
+
+  case.appeal.freeze_years = 2
+  expect lines_to_check(case) == [
+    "2023: the freeze may lower the value, but this year wasn't given.",
+    "2024: the freeze may lower the value, but this year wasn't given.",
+  ]
+
+  case.years[1].sale = :resetting
+  expect lines_to_check(case) is none
+}
+
+test "a case that stops in a freeze with a gap open says that the benefit may have lasted" {
+  var case = case_with([Levy { body: "City", mills: 10, paid: 4000 }])
+  case.appeal.claim_year = 2022
+  case.appeal.freeze_years = 1
+  expect lines_to_check(case) == ["2022: the benefit may have lasted, but this year wasn't given."]
+}
+
 type Few = Int where 0 <= it <= 8
 
 data Omissions {

@@ -59,6 +59,15 @@ pub fn carry_through(case: Case, through: Int) -> List<Values> {
   history
 }
 
+// Says whether the freeze covers the year after the last that's given, so far as the case shows.
+pub fn is_freeze_running(case: Case) -> Bool {
+  require not case.years.is_empty()
+
+  claim result == freeze_reaches(case, case.years.size)
+
+  case.years.size <= case.appeal.freeze_years and not case.years[1..].any(facts => facts.resets())
+}
+
 // Says that a history starts with what the appeal decided, and then follows the rules each year,
 // with the decisions up to the year `through`.
 pub spec fn is_carried(case: Case, through: Int, history: [Values]) -> Bool {
