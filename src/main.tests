@@ -1,6 +1,7 @@
 // These tests run the real main on a simulated machine.
 import tasks
 import server/scenarios { CommandResult, run_command }
+import ./cases { BodyName, Levy }
 
 const house: Str = embed "../examples/house.json"
 const house_statement: Str = embed "../examples/house.txt"
@@ -288,6 +289,35 @@ test "a body's refund isn't split by a year that spells its name another way" wi
       `"COUNTY", "mills": 4.9734`,
       `"COUNTY" in 2024 looks like County: ` + spelling_advice,
     )
+  })
+}
+
+// The freeze's example, with each year's levy entered under both names.
+fn freeze_listed_as(bodies: [BodyName]) -> Text {
+  var case = json.decode<Case>(freeze)
+  for edit facts in case.years {
+    levy = facts.levies[0]
+    facts.levies = bodies.map(body => Levy { ..levy, body })
+  }
+
+  json.encode(case)
+}
+
+test "a levy isn't refunded twice for a missing space, another hyphen or a colon" with scenarios {
+  with_tool(() => {
+    (bodies, message): (List<BodyName>, Text) = each(
+      (["SD 12", "SD12"], `"SD12" in 2021 looks like "SD 12": ` + spelling_advice),
+      (
+        ["Miami-Dade", "Miami\u{2011}Dade"],
+        "\"Miami\u{2011}Dade\" in 2021 looks like Miami-Dade: {spelling_advice}",
+      ),
+      (
+        ["City", "Total:"],
+        `"Total:" in 2021 looks like a bill's total: list only each taxing body's own levy`,
+      ),
+    )
+    expect run_command("", input: freeze_listed_as(bodies))
+      == CommandResult { exit_code: 1, stderr: "refund: {message}\n" }
   })
 }
 
