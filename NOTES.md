@@ -55,8 +55,13 @@ None.
 - A claim dated before the appealed year is refused. Years after the claim can be refunded.
 - Years that are skipped, repeated or out of order are refused, and so is a JSON name that's unknown.
 - A taxing body is known by its name. One that's listed twice in a year is refused. So is a case with
-  two names that differ only in capitals, spacing, invisible characters or how an accent was typed.
-  "County" and "Cook County" are two bodies.
+  two names that differ only in capitals, spacing, punctuation, invisible characters or how an accent
+  was typed. But a run of spacing and punctuation between two digits counts as one break.
+- No other names are alike. "Doña" and "Dona", "Işık" and "IŞIK", "Total" and "Totals", and "County"
+  and "Cook County" each stay apart, so a levy that's entered under both is refunded twice.
+- Punctuation is Unicode's category P, so a symbol such as "+" or the minus sign "−" counts. A digit is
+  a decimal digit in any script. An invisible character between two digits isn't a break.
+- A name that's only punctuation isn't blank, but any two such names are alike.
 - An invisible character is one that Unicode calls default ignorable. A control character that isn't
   spacing doesn't count as one, since the statement prints a mark for it.
 - A refusal quotes a name as it was typed, but writes a control character or a direction mark as an

@@ -87,7 +87,14 @@ rounded to the nearest cent. The *saving* is the original tax less the corrected
 A case is refused if a year's `additions` are above its `market_value`, which includes them. Equal is
 allowed. This can't catch a wrong addition that stays within the market value.
 
-A case is refused if a body is named "Total", or anything alike, such as "TOTAL ", since a bill's
+A case is refused if two bodies' names are alike, since one levy could be refunded under both. Names
+are alike if they differ only in capitals, spacing, punctuation, invisible characters or how an accent
+was typed, except that any run of spacing and punctuation between two digits counts as one break. So
+"S.D. #12" is like "SD12", and "SD 1-2" is like "SD 1 2", but not like "SD 12". **The rule goes no
+further:** "Doña" and "Dona", "Işık" and "IŞIK", and "Total" and "Totals" stay apart, and a levy
+that's entered under both of such a pair is refunded twice.
+
+A case is refused if a body is named "Total", or anything alike, such as "TOTAL:", since a bill's
 total would refund each levy twice. This can't catch a total under another name, such as "Amount due".
 A name that's only spacing and invisible characters is refused as blank.
 
@@ -241,9 +248,8 @@ The rest of the report:
   proved that falling prices did shrink the gap below a dollar.
 - The bodies listed are just those that have a levy, each once, in the order that they first appear.
 - No two bodies have names that count as alike, no body has two bills in a year, and no name counts
-  as "Total". Which names count as alike is only tested. "County" and "county " do, but "SD 12" and
-  "SD12" don't, nor do "Total" and "Total:". A levy that's entered again under a name that doesn't
-  count as alike is refunded twice.
+  as "Total". [Which names count as alike](#a-case) is only tested. A levy that's entered again under
+  a name that doesn't count as alike is refunded twice.
 - Each entry in `to_check` is true of the case, and nothing that fits the table above is left out.
   An empty list doesn't prove that the case is complete: it can miss a body that's in no year.
 

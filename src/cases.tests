@@ -1,3 +1,5 @@
+import unicode
+
 const appeal = Appeal {
   year: 2021,
   claim_year: 2026,
@@ -89,26 +91,40 @@ test "a taxing body's name is spelled one way, in every year" {
   expect case.check() fails :respelled_body(2021 + at, body, "Cañon")
 }
 
+test "a name that's only punctuation isn't blank, and is like any other such name" {
+  var case = case_of(appeal, [2021])
+  case.years[0].levies.push(Levy { body: "?", mills: 1, paid: 0 })
+  case.check()
+
+  case.years[0].levies.push(Levy { body: "- -", mills: 1, paid: 0 })
+  expect case.check() fails :respelled_body(2021, "- -", "?")
+}
+
 test "no taxing body is named Total, however it's spelled and whatever it charges" {
   var case = case_of(appeal, [2021, 2022, 2023])
   case.years[0].levies =
-    ["Totals", "Total Fire", "To tal"].map(body => Levy { body, mills: 1, paid: 0 })
+    ["Totals", "Total Fire", "Total 1"].map(body => Levy { body, mills: 1, paid: 0 })
   case.check()
 
   at = each(0..3)
-  body: BodyName = each("Total", "TOTAL ", "\ttotal\u{a0}", "To\u{ad}tal", "\u{200e}Total")
+  body: BodyName =
+    each("Total", "TOTAL ", "\ttotal\u{a0}", "To\u{ad}tal", "\u{200e}Total", "To tal", "Total:")
   case.years[at].levies.push(Levy { body, mills: each(0, 15), paid: 0 })
   expect case.check() fails :total_as_body(2021 + at, body)
 }
 
-// A name is blank just if the rule for alike names would take it for no name at all.
-fn expect_refused_if_blank(name: Text) {
-  expect (BodyName.of(name) is none) == (names.key_of(name) == names.key_of(""))
+// A name is blank just if the rule for alike names would take it for no name at all, and it isn't
+// punctuation, which that rule leaves out although it can be seen.
+fn expect_refused_if_blank(character: Char) {
+  name = "{character}"
+  is_punctuation = unicode.category(character).label.starts_with("P")
+  expect (BodyName.of(name) is none)
+    == (names.key_of(name) == names.key_of("") and not is_punctuation)
 }
 
 test "each character is a name by itself, unless it's spacing or invisible" {
   for code in 0..=0x10ffff {
-    if Char.of(u32(code)) is some(character) { expect_refused_if_blank("{character}") }
+    if Char.of(u32(code)) is some(character) { expect_refused_if_blank(character) }
   }
 }
 
