@@ -39,6 +39,13 @@ test "the statement for a decision in the year of a resetting sale" {
   expect answer(resold, as_json: false) == resold_statement
 }
 
+const won_after_sale_statement: Str = embed "golden/won_after_sale.txt"
+
+test "a seller's refund isn't added to a buyer's without a word" {
+  case = house.replace(`"resetting"`, `"resetting", "decision": {"corrected_market_value": 500000}`)
+  expect answer(case, as_json: false) == won_after_sale_statement
+}
+
 const reopened: Str = embed "golden/reopened.json"
 const reopened_statement: Str = embed "golden/reopened.txt"
 

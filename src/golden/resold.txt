@@ -38,3 +38,6 @@ Year   Runs out    Refund  Unpaid  Too old
 2022   2024      1,522.50    0.00     0.00
 2024   2026      2,436.00    0.00     0.00
 Total            3,958.50    0.00     0.00
+
+To check
+2024: $1,522.50 of the refund is from before this year's sale, and may be another owner's.
