@@ -388,6 +388,33 @@ test "wherever a case stops, it asks for each year up to the claim's that has a 
   }
 }
 
+// The seller's refund is that of the case as it stood before the sale.
+fn expect_sellers_refunds_pointed_out(case: Case) {
+  report = reports.rebuild(case)
+  var expected = List<Text>()
+  for at in 1..case.years.size {
+    if case.years[at].sale != :resetting { continue }
+    sellers = reports.rebuild(Case { ..case, years: case.years[..at] }).total.refund
+    if 0 < sellers < report.total.refund {
+      expected.push("{case.years[at].year}: ${sellers.text().with_commas()}")
+    }
+  }
+
+  text = statements.statement(report)
+  lines = text.lines().filter(line => line.ends_with("may be another owner's."))
+  expect lines.map(line => "{line.cut_text(" of the refund").0}") == expected
+}
+
+test "wherever the refund may be more than one owner's, the statement gives the sellers' part" (
+  drawn: Drawn,
+) {
+  for property in Property.all {
+    case = checked_case_of(drawn, property)
+    expect_sellers_refunds_pointed_out(case)
+    expect_sellers_refunds_pointed_out(with_every_gap_refunded(case))
+  }
+}
+
 // One thing to check, as the JSON has it and as the statement words it.
 data Pointed { entry: Text, line: Text }
 
@@ -416,6 +443,14 @@ fn years_missing(case: Case, body: Str) -> List<Int> {
   missed
 }
 
+// The cents that are refunded for the year at `at`.
+fn model_refund(case: Case, at: Int) -> Int {
+  facts = case.years[at]
+  (original, corrected) = (model_original(case, at), model_corrected(case, at))
+  is_too_old = not is_in_time(case, facts.year)
+  facts.levies.sum(levy => model_saving(levy, original, corrected, is_too_old).0)
+}
+
 fn model_to_check(case: Case) -> List<Pointed> {
   var bodies = List<Text>()
   for facts in case.years {
@@ -423,7 +458,15 @@ fn model_to_check(case: Case) -> List<Pointed> {
   }
 
   var found = List<Pointed>()
+  refunds = List.filled_by(case.years.size, at => model_refund(case, at))
   for at, facts in case.years {
+    before = Usd.units(refunds[..at].sum())
+    if facts.sale == :resetting and before > 0 and refunds[at..].sum() > 0 {
+      words = "${before.text().with_commas()} of the refund is from before this year's sale, "
+        + "and may be another owner's"
+      found.push(pointed("refund_spans_sale", facts.year, ",\"refund_before\":{before}", words))
+    }
+
     stands = model_corrected(case, at)
     if facts.decision?.corrected_taxable_value is some(decided) and decided > stands {
       words = "the decision sets the taxable value at ${decided.with_commas()}, "
@@ -486,5 +529,9 @@ fn expect_model_to_check(case: Case) {
 }
 
 test "the statement, the JSON and the library point out just what the model does" (drawn: Drawn) {
-  for property in Property.all { expect_model_to_check(checked_case_of(drawn, property)) }
+  for property in Property.all {
+    case = checked_case_of(drawn, property)
+    expect_model_to_check(case)
+    expect_model_to_check(with_every_gap_refunded(case))
+  }
 }
