@@ -79,4 +79,7 @@ None.
 - A payment that isn't the rebuilt original tax is pointed out even in a year that's too old, or has
   no gap.
 - A year with no levies at all is pointed out by itself, and isn't counted against any missing body.
-- A later decision that opens a gap can add to the later years that an earlier missing body counts.
+- A later decision that opens a gap can add to the later years that an earlier missing body counts. Its
+  refund can also have an earlier sale pointed out.
+- Only a refund counts on either side of a sale, and not a saving that's unpaid or too old. A sale's
+  `refund_before` has all the earlier years, even those before another sale.

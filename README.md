@@ -196,11 +196,12 @@ all that the appeal of 2021 would have won by itself.
 Read these before you file the refund, since each may mean that it's wrong. The statement ends with
 them. The `Report` and its JSON have the same ones, in the same order, in their last field,
 `to_check`, which is empty if there are none. In JSON each has a `kind`, a `year` and any fields
-shown here. They go by year. Within a year a set value comes first, then the payments, and then the
-missing bodies, in the order that they first appear in the case.
+shown here. They go by year. Within a year a sale comes first, then a set value, then the payments,
+and then the missing bodies, in the order that they first appear in the case.
 
 | `kind` | Fields | Meaning |
 |-|-|-|
+| `refund_spans_sale` | `refund_before` | A resetting sale has some refund in earlier years, and some in its own or later. `refund_before` is the refund of all the earlier years |
 | `set_value_not_used` | `set_value` | A later decision sets a taxable value above the one that its year ends up with. The lower stands |
 | `payment_differs` | `body` | A payment isn't the rebuilt original tax |
 | `no_levies` | | A refundable year has a gap in taxable value, but no levies |
@@ -210,6 +211,10 @@ missing bodies, in the order that they first appear in the case.
 A missing body is pointed out once, at the first year that it's missing from, and `later_years`
 counts the others. If a body charged nothing in a year, give it a levy of 0 mills, which counts as
 given. A body that's left out of every year can't be noticed.
+
+**The case can't tell who owned the house.** So the refund and the summary add up every year, whoever
+paid it. A resetting sale that divides the refund is pointed out, but an exempt one isn't, and nor is
+one that all of the refund comes before.
 
 ## What's proved, and what's tested
 

@@ -38,6 +38,7 @@ pub type Ending = benefits.Ending
 pub type Cause = benefits.Cause
 pub type Standing = benefits.Standing
 pub type Doubt = doubts.Doubt
+pub type SpannedSale = doubts.SpannedSale
 pub type SetValue = doubts.SetValue
 pub type Payment = doubts.Payment
 pub type WholeYear = doubts.WholeYear

@@ -1,20 +1,24 @@
 // Finds the signs that a case is incomplete, or was entered wrongly. None of them changes an
 // amount.
 import json { Json }
-import ./amounts { Dollars, Year }
+import ./amounts { Dollars, Usd, Year }
 import ./cases { Case, TaxYear }
 import ./reports { RebuiltYear, has_bill_from }
 import ./values { gap_of }
 
 // One entry under "To check".
 pub type Doubt =
+  | refund_spans_sale(SpannedSale)  // there's some refund on each side of a resetting sale
   | set_value_not_used(SetValue)  // a later decision sets a taxable value, but a lower one stands
-  | payment_differs(Payment)      // a payment isn't the rebuilt original tax
-  | no_levies(WholeYear)          // a refundable year has a gap in taxable value, but no levies
-  | year_not_given(WholeYear)     // the case stops in a gap or a freeze, short of a refundable year
-  | missing_body(MissingBody)     // a refundable year has a gap and other levies, but not this one
+  | payment_differs(Payment)  // a payment isn't the rebuilt original tax
+  | no_levies(WholeYear)  // a refundable year has a gap in taxable value, but no levies
+  | year_not_given(WholeYear)  // the case stops in a gap or a freeze, short of a refundable year
+  | missing_body(MissingBody)  // a refundable year has a gap and other levies, but not this one
 
 pub Doubt is Json { tag = :member("kind") }
+
+// `refund_before` is the refund of all the years before the sale's.
+pub data SpannedSale { year: Year, refund_before: Usd }
 
 pub data SetValue { year: Year, set_value: Dollars }
 pub data Payment { year: Year, body: Text }
@@ -25,6 +29,7 @@ pub data MissingBody { year: Year, body: Text, later_years: Int }
 
 pub fn Doubt.year(self) -> Year {
   match self {
+    :refund_spans_sale(sale) => sale.year
     :set_value_not_used(unused) => unused.year
     :payment_differs(payment) => payment.year
     :no_levies(whole) | :year_not_given(whole) => whole.year
@@ -35,12 +40,27 @@ pub fn Doubt.year(self) -> Year {
 // Says what it takes for each kind to be true of a case and its rebuilt years.
 pub spec fn is_true_of(doubt: Doubt, case: Case, years: [RebuiltYear]) -> Bool {
   match doubt {
+    :refund_spans_sale(sale) => is_spanned(sale, case.years, years)
     :set_value_not_used(unused) => is_unused(unused, case.years, years)
     :payment_differs(_) | :no_levies(_) => any rebuilt in years { is_about_bills(doubt, rebuilt) }
     :year_not_given(whole) => years.last() is some(last) and is_not_given(whole.year, case, last)
     :missing_body(missing) => any rebuilt in years { has_bill_from(missing.body, rebuilt.bills) }
       and is_missing_as_said(missing, years.filter(rebuilt => expects_every_body(rebuilt)))
   }
+}
+
+pub spec fn is_spanned(sale: SpannedSale, given: [TaxYear], years: [RebuiltYear]) -> Bool {
+  any at in 0..min(given.size, years.size) {
+    given[at].year == sale.year
+      and given[at].sale == :resetting
+      and sale.refund_before.units == cents_refunded(years[..at])
+      and sale.refund_before > 0
+      and cents_refunded(years[at..]) > 0
+  }
+}
+
+pub spec fn cents_refunded(years: [RebuiltYear]) -> Int {
+  years.sum(rebuilt => rebuilt.total.refund.units)
 }
 
 pub spec fn is_unused(unused: SetValue, given: [TaxYear], years: [RebuiltYear]) -> Bool {
@@ -60,7 +80,7 @@ pub spec fn is_about_bills(doubt: Doubt, rebuilt: RebuiltYear) -> Bool {
       and rebuilt.is_refundable
       and gap_of(rebuilt.taxable_value) > 0
       and rebuilt.bills.size == 0
-    :set_value_not_used(_) | :year_not_given(_) | :missing_body(_) => false
+    :refund_spans_sale(_) | :set_value_not_used(_) | :year_not_given(_) | :missing_body(_) => false
   }
 }
 
@@ -89,10 +109,11 @@ pub spec fn has_distinct_bills(rebuilt: RebuiltYear) -> Bool {
   }
 }
 
-// Returns them by year. In each, a set value comes first, then the payments, and then the missing
-// bodies in the order of `bodies`, which is every one that has a levy in the case.
-pub fn find_doubts(case: Case, years: [RebuiltYear], bodies: [Text]) -> List<Doubt> {
+// Returns them by year. In each, a sale comes first, then a set value, then the payments, and then
+// the missing bodies in the order of `bodies`, which is every one that has a levy in the case.
+pub fn find_doubts(case: Case, years: [RebuiltYear], bodies: [Text], refund: Usd) -> List<Doubt> {
   require 1 <= years.size == case.years.size
+  proved require is_refund_of(refund, years)
   proved require every rebuilt in years { has_distinct_bills(rebuilt) }
   proved require every body: Text {
     bodies.has(body) == any rebuilt in years { has_bill_from(body, rebuilt.bills) }
@@ -100,7 +121,8 @@ pub fn find_doubts(case: Case, years: [RebuiltYear], bodies: [Text]) -> List<Dou
 
   claim every doubt: Doubt { result.has(doubt) == is_true_of(doubt, case, years) }
 
-  var found = unused_set_values(case.years, years)
+  var found = spanned_sales(case.years, years, refund)
+  found.append(unused_set_values(case.years, years))
   found.append(years.flat_map(rebuilt => doubts_about_bills(rebuilt)))
   expected = years.filter(rebuilt => could_refund(rebuilt) and not rebuilt.bills.is_empty())
   prove expected == years.filter(rebuilt => expects_every_body(rebuilt))
@@ -108,6 +130,37 @@ pub fn find_doubts(case: Case, years: [RebuiltYear], bodies: [Text]) -> List<Dou
   found.append(years_not_given(case, years[years.size - 1]))
   prove every doubt: Doubt { found.has(doubt) == is_true_of(doubt, case, years) }
   found.sort_by(doubt => doubt.year())  // The sort is stable.
+  found
+}
+
+pub spec fn is_refund_of(refund: Usd, years: [RebuiltYear]) -> Bool {
+  refund.units == cents_refunded(years) and every rebuilt in years { rebuilt.total.refund >= 0 }
+}
+
+fn spanned_sales(given: [TaxYear], years: [RebuiltYear], refund: Usd) -> List<Doubt> {
+  require given.size == years.size
+  proved require is_refund_of(refund, years)
+
+  claim never panics
+  claim every doubt: Doubt {
+    result.has(doubt) == (doubt is :refund_spans_sale(sale) and is_spanned(sale, given, years))
+  }
+
+  var found = List<Doubt>(), refund_before: Usd = 0
+  for at, facts in given {
+    invariant refund_before.units == cents_refunded(years[..at])
+    invariant every doubt: Doubt {
+      found.has(doubt)
+        == (doubt is :refund_spans_sale(sale) and is_spanned(sale, given[..at], years))
+    }
+
+    if facts.resets() and 0 < refund_before < refund {
+      found.push(:refund_spans_sale(SpannedSale { year: facts.year, refund_before }))
+    }
+
+    refund_before += years[at].total.refund
+  }
+
   found
 }
 

@@ -124,3 +124,45 @@ test "a gap that a later decision opens again is checked like any other" {
   expect to_check(case)
     == [:no_levies(WholeYear { year: 2023 }), :year_not_given(WholeYear { year: 2024 })]
 }
+
+fn spanned(year: Year, refund_before: Usd) -> Doubt {
+  :refund_spans_sale(SpannedSale { year, refund_before })
+}
+
+test "each resetting sale between two refunds is pointed out, first in its year" {
+  var case = case_of(2021, 2024, [[county(2000)], [county(2060)], [county(2350)], [county(2350)]])
+  case.years[1].sale = :exempt
+  case.years[2].sale = :resetting
+  case.years[3].sale = :resetting
+  expect to_check(case) == []
+
+  case.years[3].decision = Decision {
+    corrected_market_value: 400_000,
+    corrected_taxable_value: 400_000,
+  }
+
+  expect to_check(case) == [spanned(2023, 1015), spanned(2024, 1015)]
+
+  case.years[2].decision = Decision { corrected_market_value: 300_000 }
+  case.years[2].levies = [county(2351)]
+  expect to_check(case) == [
+    spanned(2023, 1015),
+    :payment_differs(Payment { year: 2023, body: "County" }),
+    spanned(2024, 1865),
+  ]
+}
+
+test "a saving that's too old or unpaid isn't a refund on its side of a sale" {
+  var case = case_of(2021, 2022, [[county(2000)], [county(2350)]])
+  case.years[1].sale = :resetting
+  case.years[1].decision = Decision { corrected_market_value: 400_000 }
+  expect to_check(case) == [spanned(2022, 500)]
+
+  match each(0..3) {
+    0 => case.rules.refund_years = 0
+    1 => case.years[0].levies = [county(0)]
+    else => case.years[1].levies = [county(0)]
+  }
+
+  expect not to_check(case).any(doubt => doubt is :refund_spans_sale(_))
+}

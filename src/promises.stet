@@ -338,6 +338,54 @@ pub spec fn points_out_just_what_is_true(case: Case, report: Report) -> Bool {
   }
 }
 
+// The owner is told of each resetting sale that comes between two years with a refund.
+pub spec fn mixes_no_owners_in_silence(
+  case: Case,
+  years: [RebuiltYear],
+  to_check: [Doubt],
+) -> Bool {
+  years.size == case.years.size and every sold in 0..years.size {
+    if case.years[sold].sale == :resetting
+        and has_refund(years[..sold])
+        and has_refund(years[sold..]) {
+      points_out_sale(case.years[sold].year, to_check)
+    }
+  }
+}
+
+pub spec fn has_refund(years: [RebuiltYear]) -> Bool {
+  any rebuilt in years { rebuilt.total.refund > 0 }
+}
+
+pub spec fn points_out_sale(year: Int, to_check: [Doubt]) -> Bool {
+  any doubt in to_check { doubt is :refund_spans_sale(sale) and sale.year == year }
+}
+
+proof fn spanned_sales_are_pointed_out(
+  case: Case,
+  years: [RebuiltYear],
+  total: Saving,
+  to_check: [Doubt],
+) {
+  require years.size == case.years.size, doubts.is_refund_of(total.refund, years)
+  require every doubt: Doubt { to_check.has(doubt) == doubts.is_true_of(doubt, case, years) }
+
+  claim mixes_no_owners_in_silence(case, years, to_check)
+
+  prove every sold in 0..years.size {
+    if case.years[sold].sale == :resetting
+        and has_refund(years[..sold])
+        and has_refund(years[sold..]) {
+      points_out_sale(case.years[sold].year, to_check)
+    }
+  } by {
+    before = doubts.cents_refunded(years[..sold])
+    prove 0 < before < total.refund.units
+    sale = doubts.SpannedSale { year: case.years[sold].year, refund_before: Usd.units(before) }
+    prove to_check.has(:refund_spans_sale(sale))
+  }
+}
+
 // A levy saves a trillion dollars at most, and an Int holds the cents of this many trillions.
 pub const levies_that_always_fit = 92_233
 

@@ -2,7 +2,7 @@
 part promises, earlier_years, longer_freezes, added_years
 
 import json { Json }
-import ./amounts { Dollars, Year }
+import ./amounts { Dollars, Usd, Year }
 import ./benefits { Benefit, Ending }
 import ./bills { Bill, Saving, is_bill_for, is_fair }
 import ./cases { Case, Problem, TaxYear, has_problem, is_sound }
@@ -68,6 +68,9 @@ pub fn rebuild(case: Case) -> Report {
   claim if succeeds { splits_no_body(result.bodies) }
   claim if succeeds { takes_no_total_for_a_body(result) }
   claim if succeeds { points_out_just_what_is_true(case, result) }
+  claim if succeeds {
+    mixes_no_owners_in_silence(case, result.years, result.to_check)
+  }
 
   history = values.carry_forward(case)
   proof values.carried_history_is_safe(case, case.last_year(), history)
@@ -92,7 +95,8 @@ pub fn rebuild(case: Case) -> Report {
   shares = decisions.find_shares(case)
   proof total_is_through_last_year(case, history, years, total)
   benefit = benefits.find_benefit(case.years, history, case.last_year())
-  to_check = doubts.find_doubts(case, years, bodies.keys())
+  to_check = doubts.find_doubts(case, years, bodies.keys(), total.refund)
+  proof spanned_sales_are_pointed_out(case, years, total, to_check)
   Report { years, bodies, decisions: shares, total, benefit, to_check }
 }
 

@@ -4,7 +4,7 @@ import unicode
 import ./amounts { Usd, Year }
 import ./benefits { Benefit }
 import ./bills { Bill, Saving }
-import ./doubts { MissingBody, Payment, SetValue }
+import ./doubts { MissingBody, Payment, SetValue, SpannedSale }
 import ./reports { RebuiltYear, Report }
 
 pub fn statement(report: Report) -> Text {
@@ -128,6 +128,7 @@ fn doubt_lines(report: Report) -> Text {
   var text = ""
   for doubt in report.to_check {
     text.add(match doubt {
+      :refund_spans_sale(sale) => spanned_sale_line(sale)
       :set_value_not_used(unused) => set_value_line(unused, report.years)
       :payment_differs(payment) => payment_line(
         payment.year,
@@ -140,6 +141,11 @@ fn doubt_lines(report: Report) -> Text {
   }
 
   text
+}
+
+fn spanned_sale_line(sale: SpannedSale) -> Text {
+  "{sale.year}: ${money(sale.refund_before)} of the refund is from before this year's sale, "
+    + "and may be another owner's.\n"
 }
 
 fn set_value_line(unused: SetValue, years: [RebuiltYear]) -> Text {
