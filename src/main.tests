@@ -198,6 +198,19 @@ test "a levy that's forgotten doesn't lower the refund in silence" {
       + "2025: School was paid $3,000.00, but its original tax works out to $3,276.62.\n"
 }
 
+const reissued_statement: Str = embed "golden/reissued.txt"
+
+test "a bill that was reissued and paid in full doesn't read as underpaid" {
+  expect answer(house.replace("3000.00", "2803.30"), as_json: false) == reissued_statement
+}
+
+const sold_and_reissued: Str = embed "golden/sold_and_reissued.json"
+const sold_and_reissued_report: Str = embed "golden/sold_and_reissued.report.json"
+
+test "the JSON for a year with a sale, a reissued bill and a short payment" {
+  expect answer(sold_and_reissued, as_json: true) == sold_and_reissued_report
+}
+
 test "a number that's out of range or too exact is refused, with its place" with scenarios {
   with_tool(() => {
     expect_refusal("455000", "-1", `"years[1].market_value": must be 0 to 1000000000000`)
