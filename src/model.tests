@@ -477,9 +477,15 @@ fn model_to_check(case: Case) -> List<Pointed> {
     for levy in facts.levies {
       billed = Usd.units(model_cents(model_original(case, at), levy))
       if levy.paid == billed { continue }
-      words = "{levy.body} was paid ${levy.paid.text().with_commas()}, "
-        + "but its original tax works out to ${billed.text().with_commas()}"
-      found.push(pointed("payment_differs", facts.year, ",\"body\":\"{levy.body}\"", words))
+      start = "{levy.body} was paid ${levy.paid.text().with_commas()}"
+      fields = ",\"body\":\"{levy.body}\""
+      if levy.paid.units == model_cents(stands, levy) {
+        words = "{start}, its corrected tax, so this saving may already have been given"
+        found.push(pointed("paid_as_corrected", facts.year, fields, words))
+      } else {
+        words = "{start}, but its original tax works out to ${billed.text().with_commas()}"
+        found.push(pointed("payment_differs", facts.year, fields, words))
+      }
     }
 
     if could_refund(case, at) and facts.levies.is_empty() {
@@ -533,5 +539,40 @@ test "the statement, the JSON and the library point out just what the model does
     case = checked_case_of(drawn, property)
     expect_model_to_check(case)
     expect_model_to_check(with_every_gap_refunded(case))
+  }
+}
+
+// Each of these bodies has reissued all of its bills, and been paid in full.
+fn with_bills_reissued(take case: Case, bodies: [Body]) -> Case {
+  corrected = List.filled_by(case.years.size, at => model_corrected(case, at))
+  for at, edit facts in case.years {
+    for edit levy in facts.levies {
+      if bodies.any(body => body.name == levy.body) {
+        levy.paid = Usd.units(model_cents(corrected[at], levy))
+      }
+    }
+  }
+
+  case
+}
+
+test "each saving that a reissued bill has given is pointed out as that, and not as a mismatch" (
+  drawn: Drawn,
+  reissuing: List<Body>,
+) {
+  for property in Property.all {
+    case = with_bills_reissued(checked_case_of(drawn, property), reissuing)
+    expect_model_to_check(case)
+
+    report = reports.rebuild(case)
+    lowered =
+      report.years.flat_map(each => each.bills.filter(bill => bill.saving != bills.Saving {}))
+    lines = statements.statement(report).lines().map(line => "{line}")
+    for body in reissuing {
+      given = lowered.count(bill => bill.body == body.name)
+      payments = lines.filter(line => line.contains(": {body.name} was paid"))
+      expect payments.size == given
+      expect payments.all(line => line.ends_with("may already have been given."))
+    }
   }
 }
