@@ -77,7 +77,8 @@ None.
   market value that the report gives, and then rounding.
 - In the statement's tables, a name of over 80 characters runs on to further rows.
 - A payment that isn't the rebuilt original tax is pointed out even in a year that's too old, or has
-  no gap.
+  no gap. It counts as paid as corrected if it's exactly the tax with all the decisions, even if that's
+  zero. A bill that was reissued for only some of them is a payment that differs.
 - A year with no levies at all is pointed out by itself, and isn't counted against any missing body.
 - A later decision that opens a gap can add to the later years that an earlier missing body counts. Its
   refund can also have an earlier sale pointed out.

@@ -203,7 +203,8 @@ and then the missing bodies, in the order that they first appear in the case.
 |-|-|-|
 | `refund_spans_sale` | `refund_before` | A resetting sale has some refund in earlier years, and some in its own or later. `refund_before` is the refund of all the earlier years |
 | `set_value_not_used` | `set_value` | A later decision sets a taxable value above the one that its year ends up with. The lower stands |
-| `payment_differs` | `body` | A payment isn't the rebuilt original tax |
+| `paid_as_corrected` | `body` | A payment isn't the rebuilt original tax, but is exactly the corrected tax, so the saving may already have been given |
+| `payment_differs` | `body` | A payment is neither the rebuilt original tax nor the corrected tax |
 | `no_levies` | | A refundable year has a gap in taxable value, but no levies |
 | `year_not_given` | | The case stops short of a refundable year up to the claim's, with a gap still open or the freeze still running |
 | `missing_body` | `body`, `later_years` | A body has a levy somewhere in the case, but not in a refundable year that has a gap and other levies |
@@ -211,6 +212,10 @@ and then the missing bodies, in the order that they first appear in the case.
 A missing body is pointed out once, at the first year that it's missing from, and `later_years`
 counts the others. If a body charged nothing in a year, give it a levy of 0 mills, which counts as
 given. A body that's left out of every year can't be noticed.
+
+**The case can't tell whether a bill was reissued.** So a bill that was paid as corrected still has
+its saving counted as `unpaid`, or as `too_old`, and the summary says so. Find out whether you've had
+that credit before you ask for it.
 
 **The case can't tell who owned the house.** So the refund and the summary add up every year, whoever
 paid it. A resetting sale that divides the refund is pointed out, but an exempt one isn't, and nor is

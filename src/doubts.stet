@@ -2,6 +2,7 @@
 // amount.
 import json { Json }
 import ./amounts { Dollars, Usd, Year }
+import ./bills { Bill }
 import ./cases { Case, TaxYear }
 import ./reports { RebuiltYear, has_bill_from }
 import ./values { gap_of }
@@ -10,7 +11,8 @@ import ./values { gap_of }
 pub type Doubt =
   | refund_spans_sale(SpannedSale)  // there's some refund on each side of a resetting sale
   | set_value_not_used(SetValue)  // a later decision sets a taxable value, but a lower one stands
-  | payment_differs(Payment)  // a payment isn't the rebuilt original tax
+  | paid_as_corrected(Payment)  // a payment isn't the original tax, but is the corrected one
+  | payment_differs(Payment)  // a payment is neither the original tax nor the corrected one
   | no_levies(WholeYear)  // a refundable year has a gap in taxable value, but no levies
   | year_not_given(WholeYear)  // the case stops in a gap or a freeze, short of a refundable year
   | missing_body(MissingBody)  // a refundable year has a gap and other levies, but not this one
@@ -31,7 +33,7 @@ pub fn Doubt.year(self) -> Year {
   match self {
     :refund_spans_sale(sale) => sale.year
     :set_value_not_used(unused) => unused.year
-    :payment_differs(payment) => payment.year
+    :paid_as_corrected(payment) | :payment_differs(payment) => payment.year
     :no_levies(whole) | :year_not_given(whole) => whole.year
     :missing_body(missing) => missing.year
   }
@@ -42,7 +44,9 @@ pub spec fn is_true_of(doubt: Doubt, case: Case, years: [RebuiltYear]) -> Bool {
   match doubt {
     :refund_spans_sale(sale) => is_spanned(sale, case.years, years)
     :set_value_not_used(unused) => is_unused(unused, case.years, years)
-    :payment_differs(_) | :no_levies(_) => any rebuilt in years { is_about_bills(doubt, rebuilt) }
+    :paid_as_corrected(_) | :payment_differs(_) | :no_levies(_) => any rebuilt in years {
+      is_about_bills(doubt, rebuilt)
+    }
     :year_not_given(whole) => years.last() is some(last) and is_not_given(whole.year, case, last)
     :missing_body(missing) => any rebuilt in years { has_bill_from(missing.body, rebuilt.bills) }
       and is_missing_as_said(missing, years.filter(rebuilt => expects_every_body(rebuilt)))
@@ -74,8 +78,16 @@ pub spec fn is_unused(unused: SetValue, given: [TaxYear], years: [RebuiltYear]) 
 
 pub spec fn is_about_bills(doubt: Doubt, rebuilt: RebuiltYear) -> Bool {
   match doubt {
-    :payment_differs(payment) => payment.year == rebuilt.year
-      and any bill in rebuilt.bills { bill.body == payment.body and bill.paid != bill.original_tax }
+    :paid_as_corrected(payment) => payment.year == rebuilt.year and any bill in rebuilt.bills {
+      bill.body == payment.body
+        and bill.paid != bill.original_tax
+        and bill.paid == bill.corrected_tax
+    }
+    :payment_differs(payment) => payment.year == rebuilt.year and any bill in rebuilt.bills {
+      bill.body == payment.body
+        and bill.paid != bill.original_tax
+        and bill.paid != bill.corrected_tax
+    }
     :no_levies(whole) => whole.year == rebuilt.year
       and rebuilt.is_refundable
       and gap_of(rebuilt.taxable_value) > 0
@@ -190,7 +202,17 @@ fn doubts_about_bills(rebuilt: RebuiltYear) -> List<Doubt> {
 
   rebuilt.bills
     .filter(bill => not bill.was_paid_as_rebuilt())
-    .map(bill => Doubt.payment_differs(Payment { year, body: bill.body }))
+    .map(bill => doubt_about_payment(year, bill))
+}
+
+// The case can't tell a bill that was reissued from one that was paid short by just its saving.
+fn doubt_about_payment(year: Year, bill: Bill) -> Doubt {
+  payment = Payment { year, body: bill.body }
+  if bill.paid == bill.corrected_tax {
+    :paid_as_corrected(payment)
+  } else {
+    :payment_differs(payment)
+  }
 }
 
 // A levy that's left out of such a year may lose the owner a refund.

@@ -386,6 +386,22 @@ proof fn spanned_sales_are_pointed_out(
   }
 }
 
+// If a saving isn't refunded, and the payment was short by just that much, the owner is told that
+// it may already have been given.
+pub spec fn offers_no_saving_twice_in_silence(report: Report) -> Bool {
+  every rebuilt in report.years {
+    every bill in rebuilt.bills {
+      credit = bill.saving.unpaid + bill.saving.too_old
+      if credit > 0 and bill.saving.refund == 0 and bill.paid + credit == bill.original_tax {
+        report.to_check.has(:paid_as_corrected(doubts.Payment {
+          year: rebuilt.year,
+          body: bill.body,
+        }))
+      }
+    }
+  }
+}
+
 // A levy saves a trillion dollars at most, and an Int holds the cents of this many trillions.
 pub const levies_that_always_fit = 92_233
 

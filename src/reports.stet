@@ -72,6 +72,8 @@ pub fn rebuild(case: Case) -> Report {
     mixes_no_owners_in_silence(case, result.years, result.to_check)
   }
 
+  claim if succeeds { offers_no_saving_twice_in_silence(result) }
+
   history = values.carry_forward(case)
   proof values.carried_history_is_safe(case, case.last_year(), history)
 

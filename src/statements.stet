@@ -124,16 +124,15 @@ fn body_rows(before: [Text], name: Str, after: [Text]) -> List<List<Text>> {
 }
 
 fn doubt_lines(report: Report) -> Text {
-  bills_by_payment = mispaid_bills(report.years)
+  mispaid = mispaid_bills(report.years)
   var text = ""
   for doubt in report.to_check {
     text.add(match doubt {
       :refund_spans_sale(sale) => spanned_sale_line(sale)
       :set_value_not_used(unused) => set_value_line(unused, report.years)
-      :payment_differs(payment) => payment_line(
-        payment.year,
-        bills_by_payment.get(payment) else panic("a payment that's pointed out has a bill"),
-      )
+      :paid_as_corrected(payment) =>
+        paid_as_corrected_line(payment.year, bill_for(payment, mispaid))
+      :payment_differs(payment) => payment_line(payment.year, bill_for(payment, mispaid))
       :no_levies(each) => "{each.year}: the taxable value is lower, but no levies were given.\n"
       :year_not_given(each) => not_given_line(each.year, report.benefit)
       :missing_body(missing) => missing_body_line(missing)
@@ -166,6 +165,15 @@ fn mispaid_bills(years: [RebuiltYear]) -> Map<Payment, Bill> {
   }
 
   found
+}
+
+fn bill_for(payment: Payment, mispaid: Map<Payment, Bill>) -> read Bill {
+  mispaid.get(payment) else panic("a payment that's pointed out has a bill")
+}
+
+fn paid_as_corrected_line(year: Year, bill: Bill) -> Text {
+  "{year}: {printf.replace_control_chars(bill.body)} was paid ${money(bill.paid)}, "
+    + "its corrected tax, so this saving may already have been given.\n"
 }
 
 fn payment_line(year: Year, bill: Bill) -> Text {

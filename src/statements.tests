@@ -103,6 +103,24 @@ test "an overpayment is pointed out, and a name can't add a line of its own" {
   )
 }
 
+test "a payment of just the corrected tax is pointed out in its place, even if it's too old or zero" {
+  var case = case_with([
+    Levy { body: "City", mills: 10, paid: 2999.99 },
+    Levy { body: "A\nB", mills: 10, paid: 3000 },
+    Levy { body: "County", mills: 10, paid: 3000.01 },
+    Levy { body: "School", mills: 10, exemption: 300_000, paid: 0 },
+    Levy { body: "Fire", mills: 10, exemption: 400_000, paid: 0 },
+  ])
+  case.years.push(TaxYear { year: 2022, market_value: 400_000, sale: :resetting })
+  case.appeal.claim_year = each(2021, 2025)
+  expect lines_to_check(case) == [
+    "2021: City was paid $2,999.99, but its original tax works out to $4,000.00.",
+    "2021: A\u{fffd}B was paid $3,000.00, its corrected tax, so this saving may already have been given.",
+    "2021: County was paid $3,000.01, but its original tax works out to $4,000.00.",
+    "2021: School was paid $0.00, its corrected tax, so this saving may already have been given.",
+  ]
+}
+
 test "a missing body's name can't add a line of its own" {
   var case = case_with([Levy { body: "A\nB", mills: 10, paid: 4000 }])
   city = Levy { body: "City", mills: 10, paid: 4120 }
