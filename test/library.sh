@@ -13,7 +13,7 @@ cp "$project/examples/house.json" src/
 cat > src/main.stet <<'END'
 import json
 import local/appeals {
-  Case, Decision, DecisionShare, Doubt, Payment, Problem, Report, SetValue, TooLarge,
+  Case, Decision, DecisionShare, Doubt, Payment, Problem, Report, SetValue, SpannedSale, TooLarge,
 }
 
 const house: Str = embed "house.json"
@@ -52,6 +52,15 @@ fn main() {
 
   unused: Doubt = :set_value_not_used(SetValue { year: 2022, set_value: 400_000 })
   if report.to_check != [unused, short] { panic("the set value isn't pointed out") }
+
+  var resold = copy case
+  resold.years[4].levies[1].paid = 2803.30
+  resold.years[5].decision = Decision { corrected_market_value: 500_000 }
+  reissued: Doubt = :paid_as_corrected(Payment { year: 2025, body: "School" })
+  spanned: Doubt = :refund_spans_sale(SpannedSale { year: 2026, refund_before: 1895.65 })
+  if appeals.rebuild(resold).to_check != [reissued, spanned] {
+    panic("the reissued bill or the sale isn't pointed out")
+  }
 }
 END
 

@@ -79,6 +79,28 @@ with_freeze 9997 > thawed.json
 expect_exit 0 "$PROGRAM" thawed.json
 expect_text out 'in 9999 the taxable value is still $101,300 lower.'
 
+# The house is sold in each of 9,998 years, and won again in the last. The years between save nothing.
+awk '{ sub(/"refund_years": 9/, "&999") }
+  NR >= 5 { sub(/"levies"/, "\"sale\": \"resetting\", &") }
+  NR == 10002 { sub(/"levies"/, "\"decision\": {\"corrected_market_value\": 300000}, &") }
+  { print }' long.json > sold.json
+expect_exit 0 "$PROGRAM" sold.json
+count=$(grep -cF ': $20,000.00 of the refund is from before' out)
+[ "$count" = 9998 ] || { echo "expected 9998 sales, but got $count"; exit 1; }
+
+# Every bill was reissued, and paid.
+sed 's/"paid": 4000/"paid": 3000/g' long.json > reissued.json
+expect_exit 0 "$PROGRAM" reissued.json
+count=$(grep -cF 'was paid $3,000.00, its corrected tax' out)
+[ "$count" = 199980 ] || { echo "expected 199980 reissued bills, but got $count"; exit 1; }
+
+# Only the first year of the longest freeze is given, and it has no gap.
+head -n 4 frozen.json | sed -e 's/300000/400000/' -e 's/"refund_years": 9/&999/' > stopped.json
+echo ']}' >> stopped.json
+expect_exit 0 "$PROGRAM" stopped.json
+count=$(grep -cF 'the freeze may lower the value' out)
+[ "$count" = 9998 ] || { echo "expected 9998 years not given, but got $count"; exit 1; }
+
 with_decisions 102 > too_many.json
 expect_exit 1 "$PROGRAM" too_many.json
 expect_text err 'the decision in 102 is one too many: a case may have 100 after the appeal'
