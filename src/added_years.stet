@@ -42,8 +42,9 @@ proof fn refunds_agree(case: Case, longer: Case, report: Report, longer_report: 
       year: case.appeal.claim_year,
     }))
 
+    // So the values have met, and the freeze is over.
     prove gap_of(report.years[given - 1].taxable_value) == 0
-    prove not values.freeze_reaches(case, given)
+      and not values.freeze_reaches(case, given)
   }
 
   history = report.years.map(each => each.taxable_value)
@@ -58,7 +59,6 @@ proof fn refunds_agree(case: Case, longer: Case, report: Report, longer_report: 
     no_gap_refunds_nothing(longer, longer.years[at], longer_report.years[at])
   }
 
-  prove longer_report.years[..given] == report.years
   prove longer_report.years[given..].sum(each => each.total.refund.units) == 0
 }
 
@@ -93,7 +93,6 @@ proof fn no_gap_opens(case: Case, history: [Values], first: Int, at: Int) {
 
   claim gap_of(history[at]) == 0
 
-  values.carried_history_is_safe(case, through, history)
   if at > first { no_gap_opens(case, history, first, at - 1) }
 }
 

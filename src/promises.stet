@@ -380,7 +380,6 @@ proof fn spanned_sales_are_pointed_out(
     }
   } by {
     before = doubts.cents_refunded(years[..sold])
-    prove 0 < before < total.refund.units
     sale = doubts.SpannedSale { year: case.years[sold].year, refund_before: Usd.units(before) }
     prove to_check.has(:refund_spans_sale(sale))
   }
