@@ -209,6 +209,10 @@ and then the missing bodies, in the order that they first appear in the case.
 | `year_not_given` | | The case stops short of a refundable year up to the claim's, with a gap still open or the freeze still running |
 | `missing_body` | `body`, `later_years` | A body has a levy somewhere in the case, but not in a refundable year that has a gap and other levies |
 
+For a year that's not given, the statement says that "the benefit may have lasted" if the last year
+has a gap, and otherwise that "the freeze may lower the value". Both list the same years, frozen or
+not, since a gap that the freeze opens can outlast it.
+
 A missing body is pointed out once, at the first year that it's missing from, and `later_years`
 counts the others. If a body charged nothing in a year, give it a levy of 0 mills, which counts as
 given. A body that's left out of every year can't be noticed.
@@ -282,6 +286,7 @@ The proofs start at the `Case` and stop at the `Report` or the `Problem`. These 
 - Reading a case from JSON, and writing a report as JSON.
 - The statement, including its summary and its table of decisions, and that its "To check" matches
   `to_check`.
+- Which of its two lines the statement gives for a year that's not given.
 - The order of `to_check`, and that no entry is in it twice.
 - Which names count as blank.
 - The wording of each refusal, and the command's exit codes.
@@ -291,9 +296,9 @@ The proofs start at the `Case` and stop at the `Report` or the `Problem`. These 
 
 The tests also compare reports with a plain model, on generated cases with values up to a trillion
 dollars, fractional percents, freezes, later decisions and decisions that set the taxable value. They
-run the built command on 9,999 years of 20 bodies, with 100 later decisions and with none, and with
-the longest freeze.
-Nothing has been compared with real tax bills.
+try every Unicode character in a name. They run the built command on 9,999 years of 20 bodies, with
+100 later decisions and with none, with the longest freeze, with a sale in every later year, and with
+every bill reissued. Nothing has been compared with real tax bills.
 
 The ranges of numbers, and that a body's name isn't blank, are checked at run time. The command
 refuses JSON that breaks them, and a program that builds such a value for a `Case` panics.
