@@ -13,7 +13,8 @@ cp "$project/examples/house.json" src/
 cat > src/main.stet <<'END'
 import json
 import local/appeals {
-  Case, Decision, DecisionShare, Doubt, Payment, Problem, Report, SetValue, SpannedSale, TooLarge,
+  Case, Decision, DecisionShare, Doubt, Payment, Problem, Report, SetValue, SpannedSale, TaxYear,
+  TooLarge,
 }
 
 const house: Str = embed "house.json"
@@ -30,8 +31,31 @@ fn outcome(case: Case) -> Text {
   json.pretty(json.encode(report))
 }
 
+// An exported type brings its pub methods with it, so a program may be calling any of these.
+fn call_each_method(case: Case) {
+  case.check()
+  if case.last_year() != 2026 or case.is_refundable(2022) { panic("a Case's method has changed") }
+
+  sold = TaxYear { ..case.years[5], decision: Decision { corrected_market_value: 500_000 } }
+  if not sold.resets()
+      or sold.decision_through(2025) is not none
+      or sold.market_value_through(2026) != 500_000 {
+    panic("a TaxYear's method has changed")
+  }
+
+  report = appeals.rebuild(case)
+  rebuilt = report.years[4]
+  if rebuilt.bills.map(bill => bill.was_paid_as_rebuilt()) != [true, false]
+      or rebuilt.taxable_value.gap() != 67_138
+      or report.total.minus(rebuilt.total).plus(rebuilt.total) != report.total
+      or report.to_check[0].year() != 2025 {
+    panic("a method of a report's parts has changed")
+  }
+}
+
 fn main() {
   case = json.decode_strict<Case>(house)
+  call_each_method(case)
   Console.print(outcome(case))
   Console.print(outcome(Case { ..case, years: [] }))
 
