@@ -5,52 +5,26 @@ import ./cases { BodyName, Levy }
 
 const house: Str = embed "../examples/house.json"
 const house_statement: Str = embed "../examples/house.txt"
+const freeze: Str = embed "../examples/freeze.json"
 
 fn with_tool(scene: fn()) {
   scenarios.run(main, autostart: false, files: [("house.json", house)], scene)
+}
+
+// Expects the command to print just `printed` for a case, from a file and from standard input.
+pub fn expect_answer(options: Str, case: [u8], printed: Str) {
+  scenarios.run(main, autostart: false, files: [("case.json", case)], scene: () => {
+    expected = CommandResult { stdout: printed }
+    expect run_command("{options} case.json") == expected
+    expect run_command(options, input: case) == expected
+    expect run_command("{options} -", input: case) == expected
+  })
 }
 
 // Expects the example to be refused once a part of it is replaced.
 fn expect_refusal(part: Str, replacement: Str, message: Str) {
   expect run_command("", input: house.replace(part, replacement))
     == CommandResult { exit_code: 1, stderr: "refund: {message}\n" }
-}
-
-test "the example's statement, from a file or from standard input" with scenarios {
-  with_tool(() => {
-    expect run_command("house.json") == CommandResult { stdout: house_statement }
-    expect run_command(each("", "-"), input: house) == CommandResult { stdout: house_statement }
-  })
-}
-
-const settlement: Str = embed "../examples/settlement.json"
-const settlement_statement: Str = embed "../examples/settlement.txt"
-
-test "a settlement of six years has a table of what each decision adds" with scenarios {
-  with_tool(() => {
-    expect run_command("", input: settlement) == CommandResult { stdout: settlement_statement }
-  })
-}
-
-const resold: Str = embed "golden/resold.json"
-const resold_statement: Str = embed "golden/resold.txt"
-
-test "the statement for a decision in the year of a resetting sale" {
-  expect answer(resold, as_json: false) == resold_statement
-}
-
-const won_after_sale_statement: Str = embed "golden/won_after_sale.txt"
-
-test "a seller's refund isn't added to a buyer's without a word" {
-  case = house.replace(`"resetting"`, `"resetting", "decision": {"corrected_market_value": 500000}`)
-  expect answer(case, as_json: false) == won_after_sale_statement
-}
-
-const reopened: Str = embed "golden/reopened.json"
-const reopened_statement: Str = embed "golden/reopened.txt"
-
-test "the statement for a decision that's worth nothing, and one that opens the gap again" {
-  expect answer(reopened, as_json: false) == reopened_statement
 }
 
 test "the example's report, as JSON" with scenarios {
@@ -69,62 +43,7 @@ test "the example's report, as JSON" with scenarios {
   })
 }
 
-const too_old: Str = embed "golden/too_old.json"
-const too_old_report: Str = embed "golden/too_old.report.json"
-
-test "the JSON for a decision that's too old, and still passes its value on" {
-  expect answer(too_old, as_json: true) == too_old_report
-}
-
-const set_values: Str = embed "golden/set_values.json"
-const set_values_report: Str = embed "golden/set_values.report.json"
-
-test "the JSON for two decisions that set the taxable value, one of them in vain" {
-  expect answer(set_values, as_json: true) == set_values_report
-}
-
-const freeze: Str = embed "../examples/freeze.json"
-const freeze_statement: Str = embed "../examples/freeze.txt"
-
-test "a freeze of two years" with scenarios {
-  with_tool(() => {
-    expect run_command("", input: freeze) == CommandResult { stdout: freeze_statement }
-  })
-}
-
-const frozen_addition: Str = embed "golden/frozen_addition.json"
-const frozen_addition_statement: Str = embed "golden/frozen_addition.txt"
-
-test "the statement for a freeze with an addition and an exempt sale in it" {
-  expect answer(frozen_addition, as_json: false) == frozen_addition_statement
-}
-
-const frozen_fall: Str = embed "golden/frozen_fall.json"
-const frozen_fall_statement: Str = embed "golden/frozen_fall.txt"
-
-test "the statement for a freeze in which the values meet, and part again" {
-  expect answer(frozen_fall, as_json: false) == frozen_fall_statement
-}
-
-const frozen_decisions: Str = embed "golden/frozen_decisions.json"
-const frozen_decisions_statement: Str = embed "golden/frozen_decisions.txt"
-
-test "the statement for later decisions in frozen years" {
-  expect answer(frozen_decisions, as_json: false) == frozen_decisions_statement
-}
-
-const frozen_gap: Str = embed "golden/frozen_gap.json"
-const frozen_gap_report: Str = embed "golden/frozen_gap.report.json"
-
-test "the JSON for a freeze that opens the first gap, and reaches past the last year" {
-  expect answer(frozen_gap, as_json: true) == frozen_gap_report
-}
-
-const no_freeze: Str = embed "golden/no_freeze.json"
-const no_freeze_statement: Str = embed "golden/no_freeze.txt"
-
 test "a freeze of 0 years is none" {
-  expect answer(no_freeze, as_json: false) == no_freeze_statement
   expect answer(house.replace("340000", `340000, "freeze_years": 0`), as_json: false)
     == house_statement
 }
@@ -174,20 +93,6 @@ test "the JSON of a case that stops early doesn't pass for complete" {
   )
 }
 
-const stops_frozen: Str = embed "golden/stops_frozen.json"
-const stops_frozen_statement: Str = embed "golden/stops_frozen.txt"
-
-test "a case that stops inside a freeze doesn't pass for complete, even with no gap" {
-  expect answer(stops_frozen, as_json: false) == stops_frozen_statement
-}
-
-const stops_frozen_old: Str = embed "golden/stops_frozen_old.json"
-const stops_frozen_old_report: Str = embed "golden/stops_frozen_old.report.json"
-
-test "the JSON asks for the years after a freeze, even if its own last year is too old" {
-  expect answer(stops_frozen_old, as_json: true) == stops_frozen_old_report
-}
-
 test "a levy that's forgotten doesn't lower the refund in silence" {
   var case = json.decode<Case>(house)
   case.years[3].levies.retain(levy => levy.body != "School")
@@ -196,19 +101,6 @@ test "a levy that's forgotten doesn't lower the refund in silence" {
   expect text.cut_text("\nTo check\n").1
     == "2024: no levy was given for School.\n"
       + "2025: School was paid $3,000.00, but its original tax works out to $3,276.62.\n"
-}
-
-const reissued_statement: Str = embed "golden/reissued.txt"
-
-test "a bill that was reissued and paid in full doesn't read as underpaid" {
-  expect answer(house.replace("3000.00", "2803.30"), as_json: false) == reissued_statement
-}
-
-const sold_and_reissued: Str = embed "golden/sold_and_reissued.json"
-const sold_and_reissued_report: Str = embed "golden/sold_and_reissued.report.json"
-
-test "the JSON for a year with a sale, a reissued bill and a short payment" {
-  expect answer(sold_and_reissued, as_json: true) == sold_and_reissued_report
 }
 
 test "a number that's out of range or too exact is refused, with its place" with scenarios {
