@@ -12,6 +12,11 @@ const saved_answers: List<Text> = [
   "settlement.txt",  // six years were won, and a table has what each decision adds
   "freeze.txt",      // a freeze of two years
 
+  // The appeal alone.
+  "exemptions.txt",  // both kinds, half a cent of tax, and an exemption above the corrected value
+  "rounded_away.txt",  // falling prices round the last dollar of the gap away
+  "reset_appealed.report.json",  // it sets the taxable value in the year of a resetting sale
+
   // Later decisions.
   "resold.txt",              // one in the year of a resetting sale
   "reopened.txt",            // one that's worth nothing, and one that opens the gap again
@@ -24,12 +29,14 @@ const saved_answers: List<Text> = [
   "frozen_fall.txt",         // the values meet, and part again
   "frozen_decisions.txt",    // later decisions in frozen years
   "frozen_gap.report.json",  // it opens the first gap, and reaches past the last year
+  "frozen_and_sold.txt",     // a resetting sale ends it, and a later decision doesn't bring it back
 
   // Things to check.
-  "stops_frozen.txt",               // the case stops inside a freeze, with no gap
-  "stops_frozen_old.report.json",   // the same, and its own last year is too old
-  "won_after_sale.txt",             // a seller's refund is added to a buyer's
-  "reissued.txt",                   // a bill was reissued, and paid in full
+  "overpaid.txt",  // an overpayment, a year with no levies, and years that aren't given
+  "stops_frozen.txt",  // the case stops inside a freeze, with no gap
+  "stops_frozen_old.report.json",  // the same, and its own last year is too old
+  "won_after_sale.txt",  // a seller's refund is added to a buyer's
+  "reissued.txt",  // a bill was reissued, and paid in full
   "sold_and_reissued.report.json",  // a year has a sale, a reissued bill and a short payment
 ]
 

@@ -21,10 +21,14 @@ pub fn expect_answer(options: Str, case: [u8], printed: Str) {
   })
 }
 
+fn expect_refused(case: Str, message: Str) {
+  expect run_command("", input: case)
+    == CommandResult { exit_code: 1, stderr: "refund: {message}\n" }
+}
+
 // Expects the example to be refused once a part of it is replaced.
 fn expect_refusal(part: Str, replacement: Str, message: Str) {
-  expect run_command("", input: house.replace(part, replacement))
-    == CommandResult { exit_code: 1, stderr: "refund: {message}\n" }
+  expect_refused(house.replace(part, replacement), message)
 }
 
 test "the example's report, as JSON" with scenarios {
@@ -182,6 +186,35 @@ test "a case that contradicts itself is refused" with scenarios {
   })
 }
 
+// An appeal of 2022 that's claimed in `claim_year`, and has one more year.
+fn two_years(claim_year: Str, later: Str) -> Text {
+  `{"rules": {"cap_percent": 3, "refund_years": 3}, "appeal": {"year": 2022, "claim_year": `
+    + claim_year
+    + `, "original_taxable_value": 400000, "corrected_market_value": 300000}, "years": [`
+    + `{"year": 2022, "market_value": 400000, `
+    + `"levies": [{"body": "City", "mills": 10, "paid": 4000}]}, `
+    + later
+    + "]}"
+}
+
+test "a last year that skips one, or misspells its sale, is refused" with scenarios {
+  with_tool(() => {
+    skipped = `{"year": 2024, "market_value": 450000, `
+      + `"levies": [{"body": "City", "mills": 10, "paid": 4243.6}]}`
+    expect_refused(
+      two_years("2025", skipped),
+      "expected the year 2023, but found 2024: list each year from the appeal's, in order",
+    )
+
+    sold = `{"year": 2023, "market_value": 450000, "sold": "resetting", `
+      + `"levies": [{"body": "City", "mills": 10, "paid": 4500}]}`
+    expect_refused(
+      two_years("2023", sold),
+      `"years[1]": line 1: the name at column 310 isn't allowed here`,
+    )
+  })
+}
+
 const spelling_advice = "spell each body's name one way, and list it once in a year"
 
 test "a levy that's entered again with a stray space isn't refunded twice" with scenarios {
@@ -228,8 +261,7 @@ test "a levy isn't refunded twice for a missing space, another hyphen or a colon
         `"Total:" in 2021 looks like a bill's total: list only each taxing body's own levy`,
       ),
     )
-    expect run_command("", input: freeze_listed_as(bodies))
-      == CommandResult { exit_code: 1, stderr: "refund: {message}\n" }
+    expect_refused(freeze_listed_as(bodies), message)
   })
 }
 
@@ -338,8 +370,9 @@ test "a case with no years is refused" with scenarios {
 
 test "a file that can't be read" with scenarios {
   with_tool(() => {
-    expect run_command("x")
-      == CommandResult { exit_code: 2, stderr: "refund: \"x\": no such file or folder\n" }
+    name = each("x", "missing.json")
+    expect run_command(name)
+      == CommandResult { exit_code: 2, stderr: "refund: \"{name}\": no such file or folder\n" }
   })
 }
 
