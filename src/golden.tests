@@ -1,7 +1,7 @@
 // Compares the command's whole output with saved answers. NAME.txt is the statement for the case
 // NAME.json, and NAME.report.json is its report as JSON.
-import server/scenarios
-import ./main { expect_answer }
+import server/scenarios { CommandResult }
+import ./main { run_on }
 
 const example_files = embed "../examples/"
 const golden_files = embed "golden/"
@@ -54,10 +54,12 @@ fn saved_file(name: Str) -> Text {
 
 fn case_for(answer: Str) -> Text { "{answer.cut('.').0}.json" }
 
-test "each case gets its saved answer" with scenarios {
+test "each case gets its saved answer, from a file or from standard input" with scenarios {
   answer = each(saved_answers)
-  options = if answer.ends_with(".report.json") { "--json" } else { "" }
-  expect_answer(options, saved_file(case_for(answer)), saved_file(answer))
+  format = if answer.ends_with(".report.json") { "--json" } else { "" }
+  source = each("case.json", "-", "")
+  expect run_on(saved_file(case_for(answer)), "{format} {source}")
+    == CommandResult { stdout: saved_file(answer) }
 }
 
 test "no file in golden/ is left out of the list" {
