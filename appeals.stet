@@ -10,6 +10,7 @@ import ./src/cases
 import ./src/decisions
 import ./src/doubts
 import ./src/reports
+import ./src/sums
 import ./src/values
 
 // Returns what the appeal and any later decisions are worth. The claims on `reports.rebuild` say
@@ -46,7 +47,7 @@ pub type MissingBody = doubts.MissingBody
 
 // Why there may be no report.
 pub type Problem = cases.Problem
-pub type TooLarge = reports.TooLarge
+pub type TooLarge = sums.TooLarge
 
 // The units of both.
 pub type Year = amounts.Year

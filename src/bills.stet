@@ -84,6 +84,10 @@ pub spec fn is_fair(bill: Bill) -> Bool {
     and (saving.refund == 0 or bill.paid - saving.refund >= bill.corrected_tax)
 }
 
+pub spec fn has_bill_from(body: Text, listed: [Bill]) -> Bool {
+  any bill in listed { bill.body == body }
+}
+
 // Each body's tax is rounded by itself, as a line on a bill is, with half a cent going up.
 fn tax_on(value: Dollars, levy: Levy) -> Tax {
   claim result.units == cents_due(value, levy)

@@ -6,7 +6,7 @@ import ./amounts { Year }
 import ./benefits { Benefit }
 import ./bills { Saving }
 import ./cases { Case, Levy, TaxYear, can_be_carried }
-import ./reports {
+import ./sums {
   SavingPart, TooLarge, cents_of, could_come_from, has_no_debt, levies_that_always_fit, levy_count,
 }
 import ./values { Values, value_through }

@@ -1,6 +1,7 @@
 import ./amounts { Dollars, Tax }
 import ./benefits { Ending, Standing }
 import ./cases { Appeal, Decision, Levy, Rules, TaxYear }
+import ./reports
 
 fn county(paid: Tax) -> List<Levy> { [Levy { body: "County", mills: 10, paid }] }
 

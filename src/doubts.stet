@@ -2,9 +2,9 @@
 // amount.
 import json { Json }
 import ./amounts { Dollars, Usd, Year }
-import ./bills { Bill }
+import ./bills { Bill, has_bill_from }
 import ./cases { Case, TaxYear }
-import ./reports { RebuiltYear, has_bill_from }
+import ./reports { RebuiltYear }
 import ./values { gap_of }
 
 // One entry under "To check".

@@ -226,18 +226,6 @@ spec fn is_settled(rebuilt: RebuiltYear) -> Bool {
     and every bill in rebuilt.bills { is_fair(bill) }
 }
 
-pub spec fn is_total(total: Saving, parts: [Saving]) -> Bool {
-  total.refund.units == parts.sum(each => each.refund.units)
-    and total.unpaid.units == parts.sum(each => each.unpaid.units)
-    and total.too_old.units == parts.sum(each => each.too_old.units)
-}
-
-spec fn have_same_totals(some_parts: [Saving], others: [Saving]) -> Bool {
-  some_parts.sum(each => each.refund.units) == others.sum(each => each.refund.units)
-    and some_parts.sum(each => each.unpaid.units) == others.sum(each => each.unpaid.units)
-    and some_parts.sum(each => each.too_old.units) == others.sum(each => each.too_old.units)
-}
-
 // Each part of a body's total is the sum of that part of its own bills.
 pub spec fn are_body_totals(totals: Map<Text, Saving>, years: [RebuiltYear]) -> Bool {
   every body: Text {
@@ -245,16 +233,6 @@ pub spec fn are_body_totals(totals: Map<Text, Saving>, years: [RebuiltYear]) -> 
       cents_listed(body, part, totals)
         == years.sum(rebuilt => cents_from(body, part, rebuilt.bills))
     }
-  }
-}
-
-pub spec type SavingPart = refund | unpaid | too_old
-
-pub spec fn cents_of(part: SavingPart, saving: Saving) -> Int {
-  match part {
-    :refund => saving.refund.units
-    :unpaid => saving.unpaid.units
-    :too_old => saving.too_old.units
   }
 }
 
@@ -271,10 +249,6 @@ pub spec fn lists_who_billed(totals: Map<Text, Saving>, years: [RebuiltYear]) ->
   every body: Text {
     totals.has(body) == any rebuilt in years { has_bill_from(body, rebuilt.bills) }
   }
-}
-
-pub spec fn has_bill_from(body: Text, listed: [Bill]) -> Bool {
-  any bill in listed { bill.body == body }
 }
 
 // The bodies that sent a bill, each one once, in the order of their first bills.
@@ -399,31 +373,4 @@ pub spec fn offers_no_saving_twice_in_silence(report: Report) -> Bool {
       }
     }
   }
-}
-
-// A levy saves a trillion dollars at most, and an Int holds the cents of this many trillions.
-pub const levies_that_always_fit = 92_233
-
-pub spec fn levy_count(years: [TaxYear]) -> Int { years.sum(facts => facts.levies.size) }
-
-pub spec fn could_come_from(total: Saving, levies: Int) -> Bool {
-  has_no_debt(total)
-    and total.refund.units + total.unpaid.units + total.too_old.units
-      <= levies * 100_000_000_000_000
-}
-
-pub spec fn has_no_debt(saving: Saving) -> Bool {
-  saving.refund >= 0 and saving.unpaid >= 0 and saving.too_old >= 0
-}
-
-spec fn sums_fit(parts: [Saving]) -> Bool {
-  parts.sum(each => each.refund.units) <= Int.max_value()
-    and parts.sum(each => each.unpaid.units) <= Int.max_value()
-    and parts.sum(each => each.too_old.units) <= Int.max_value()
-}
-
-spec fn is_within_sum(saving: Saving, parts: [Saving]) -> Bool {
-  saving.refund.units <= parts.sum(each => each.refund.units)
-    and saving.unpaid.units <= parts.sum(each => each.unpaid.units)
-    and saving.too_old.units <= parts.sum(each => each.too_old.units)
 }

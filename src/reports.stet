@@ -4,11 +4,15 @@ part promises, earlier_years, longer_freezes, added_years
 import json { Json }
 import ./amounts { Dollars, Usd, Year }
 import ./benefits { Benefit, Ending }
-import ./bills { Bill, Saving, is_bill_for, is_fair }
+import ./bills { Bill, Saving, has_bill_from, is_bill_for, is_fair }
 import ./cases { Case, Problem, TaxYear, has_problem, is_sound }
 import ./decisions { DecisionShare }
 import ./doubts { Doubt }
 import ./names
+import ./sums {
+  SavingPart, TooLarge, cents_of, could_come_from, has_no_debt, have_same_totals, is_total,
+  is_within_sum, levies_that_always_fit, levy_count, sums_fit,
+}
 import ./values { Values, gap_of }
 
 pub data Report {
@@ -29,13 +33,6 @@ pub data RebuiltYear {
   is_refundable: Bool,
   bills: List<Bill>,  // one for each of the year's levies, in their order
   total: Saving,
-}
-
-// A total passed about 92 quadrillion dollars, which is all the cents that an Int holds.
-pub data TooLarge {}
-
-pub TooLarge is Shown {
-  fn text(self) -> LogLine { "a total is too large to count in cents" }
 }
 
 // Fails with a cases.Problem or TooLarge.
