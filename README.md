@@ -270,12 +270,12 @@ The rest of the report:
 Three more rules compare a case with a changed one, and are proved wherever both get a report:
 
 - Adding, changing or removing a later decision changes no earlier year's entry in `years`, and no
-  earlier decision's share (src/earlier_years.stet).
+  earlier decision's share (src/proofs/earlier_years.stet).
 - Adding a freeze, or making it longer, never makes the total `refund` smaller, though a later
   decision's share may shrink. It changes no original value, and nothing in the appeal's own entry in
-  `years` (src/longer_freezes.stet).
+  `years` (src/proofs/longer_freezes.stet).
 - If no year is listed as not given, then adding years up to the claim's, with no new decision, never
-  changes the total `refund` (src/added_years.stet).
+  changes the total `refund` (src/proofs/added_years.stet).
 
 It's also proved that `rebuild` always ends, and never panics. It returns a report for every case
 that passes the checks in src/cases.stet and has up to 92,233 levies. It refuses every case that

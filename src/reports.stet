@@ -1,5 +1,6 @@
 // Rebuilds a whole case: `rebuild` takes a cases.Case, and returns what the appeal is worth.
-part promises, earlier_years, longer_freezes, added_years
+part promises, proofs/rebuilding
+part proofs/comparing, proofs/earlier_years, proofs/longer_freezes, proofs/added_years
 
 import json { Json }
 import ./amounts { Dollars, Usd, Year }
@@ -134,6 +135,13 @@ fn rebuild_year(case: Case, facts: TaxYear, taxable_value: Values) -> RebuiltYea
     bills: rebuilt,
     total,
   }
+}
+
+// Says that a year's bills are fair, and that its total is their sum.
+spec fn is_settled(rebuilt: RebuiltYear) -> Bool {
+  has_no_debt(rebuilt.total)
+    and is_total(rebuilt.total, rebuilt.bills.map(bill => bill.saving))
+    and every bill in rebuilt.bills { is_fair(bill) }
 }
 
 fn totals_by_body(years: [RebuiltYear]) -> Map<Text, Saving> {

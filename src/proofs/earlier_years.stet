@@ -35,14 +35,6 @@ pub spec fn agree_before(year: Int, report: Report, other: Report) -> Bool {
     }
 }
 
-spec fn is_report_for(case: Case, report: Report) -> Bool {
-  cases.can_be_carried(case)
-    and follows_the_rules(case, report)
-    and harms_nobody(report.years)
-    and adds_up(report)
-    and decisions.are_shares_for(case, case.years, report.decisions)
-}
-
 proof fn reports_agree(case: Case, other: Case, first: Int, report: Report, other_report: Report) {
   require differ_only_in_later_decisions(case, other, first)
   require is_report_for(case, report), is_report_for(other, other_report)
@@ -76,16 +68,6 @@ proof fn values_agree(case: Case, other: Case, first: Int, through: Int, at: Int
   claim values.value_through(case, through, at) == values.value_through(other, through, at)
 
   if at > 0 { values_agree(case, other, first, through, at - 1) }
-}
-
-proof fn only_one_year_fits(case: Case, facts: TaxYear, rebuilt: RebuiltYear, other: RebuiltYear) {
-  require is_year_for(case, facts, rebuilt.taxable_value, rebuilt)
-  require is_year_for(case, facts, rebuilt.taxable_value, other)
-  require every bill in rebuilt.bills { is_fair(bill) }, every bill in other.bills { is_fair(bill) }
-  require is_total(rebuilt.total, rebuilt.bills.map(bill => bill.saving))
-  require is_total(other.total, other.bills.map(bill => bill.saving))
-
-  claim rebuilt == other
 }
 
 proof fn share_is_kept(
