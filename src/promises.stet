@@ -1,5 +1,8 @@
-// The terms in which `rebuild` states its claims.
+// The terms in which `rebuild` states its claims, in the order of those claims. The lemmas that
+// prove them are in proofs/.
 part of reports
+
+// ---- The rules, exactly ----
 
 // The report has the values, the bills and the benefit that the rules give for the case.
 pub spec fn follows_the_rules(case: Case, report: Report) -> Bool {
@@ -35,6 +38,8 @@ pub spec fn is_year_for(
       is_bill_for(facts.levies[at], taxable_value, rebuilt.is_refundable, rebuilt.bills[at])
     }
 }
+
+// ---- Taxable values ----
 
 pub spec fn stays_under_market(case: Case, years: [RebuiltYear]) -> Bool {
   years.size == case.years.size and every at in 0..years.size {
@@ -89,6 +94,17 @@ pub spec fn is_untouched(rebuilt: RebuiltYear) -> Bool {
     and every bill in rebuilt.bills { bill.saving == Saving {} }
 }
 
+// Once the two values meet, they part again only in a year that has a decision or is frozen.
+pub spec fn parts_only_if_decided_or_frozen(case: Case, years: [RebuiltYear]) -> Bool {
+  years.size == case.years.size and every at in 1..years.size {
+    if gap_of(years[at - 1].taxable_value) == 0 and gap_of(years[at].taxable_value) != 0 {
+      case.years[at].decision is not none or values.freeze_reaches(case, at)
+    }
+  }
+}
+
+// ---- Refunds and totals ----
+
 pub spec fn refunds_no_old_year(case: Case, years: [RebuiltYear]) -> Bool {
   every rebuilt in years {
     if rebuilt.year + case.rules.refund_years < case.appeal.claim_year {
@@ -104,47 +120,6 @@ pub spec fn harms_nobody(years: [RebuiltYear]) -> Bool {
   }
 }
 
-// The statement tells the owner that falling prices rounded the benefit away. The code only gets
-// there by ruling out the other causes, so this says that prices did fall that year, and by enough
-// to shrink last year's gap to less than a dollar.
-pub spec fn blames_rounding_truly(case: Case, report: Report) -> Bool {
-  report.years.size == case.years.size and every at in 1..case.years.size {
-    if report.benefit == :ends(Ending { year: case.years[at].year, cause: :rounding }) {
-      rounds_away(gap_of(report.years[at - 1].taxable_value), case.years[at])
-    }
-  }
-}
-
-pub spec fn rounds_away(gap: Int, facts: TaxYear) -> Bool {
-  facts.inflation_percent is some(rate) and rate < 0 and gap * (1_000_000 + rate.units) < 1_000_000
-}
-
-// The benefit is said to last through each year that has a gap, and no longer than the last of
-// them.
-pub spec fn lasts_as_said(report: Report) -> Bool {
-  every rebuilt in report.years {
-    has_gap = gap_of(rebuilt.taxable_value) > 0
-    match report.benefit {
-      :never_began => not has_gap
-      :ends(ending) => if has_gap {
-        rebuilt.year < ending.year
-      } else {
-        rebuilt.year + 1 != ending.year
-      }
-      :continues(standing) => has_gap or rebuilt.year < standing.year
-    }
-  }
-}
-
-// Once the two values meet, they part again only in a year that has a decision or is frozen.
-pub spec fn parts_only_if_decided_or_frozen(case: Case, years: [RebuiltYear]) -> Bool {
-  years.size == case.years.size and every at in 1..years.size {
-    if gap_of(years[at - 1].taxable_value) == 0 and gap_of(years[at].taxable_value) != 0 {
-      case.years[at].decision is not none or values.freeze_reaches(case, at)
-    }
-  }
-}
-
 // Each year's total is the sum of its bills. The years add up to the report's total, and so do the
 // taxing bodies.
 pub spec fn adds_up(report: Report) -> Bool {
@@ -154,12 +129,6 @@ pub spec fn adds_up(report: Report) -> Bool {
     }
     and are_body_totals(report.bodies, report.years)
     and is_total(report.total, report.bodies.values())
-}
-
-// So do the decisions' shares, and no part of one is negative.
-pub spec fn shares_add_up(report: Report) -> Bool {
-  is_total(report.total, report.decisions.map(share => share.saving))
-    and every share in report.decisions { has_no_debt(share.saving) }
 }
 
 // Each part of a body's total is the sum of that part of its own bills.
@@ -179,6 +148,50 @@ pub spec fn cents_listed(body: Text, part: SavingPart, totals: Map<Text, Saving>
 pub spec fn cents_from(body: Text, part: SavingPart, listed: [Bill]) -> Int {
   listed.sum(bill => if bill.body == body { cents_of(part, bill.saving) } else { 0 })
 }
+
+// ---- When the benefit runs out ----
+
+// The benefit is said to last through each year that has a gap, and no longer than the last of
+// them.
+pub spec fn lasts_as_said(report: Report) -> Bool {
+  every rebuilt in report.years {
+    has_gap = gap_of(rebuilt.taxable_value) > 0
+    match report.benefit {
+      :never_began => not has_gap
+      :ends(ending) => if has_gap {
+        rebuilt.year < ending.year
+      } else {
+        rebuilt.year + 1 != ending.year
+      }
+      :continues(standing) => has_gap or rebuilt.year < standing.year
+    }
+  }
+}
+
+// The statement tells the owner that falling prices rounded the benefit away. The code only gets
+// there by ruling out the other causes, so this says that prices did fall that year, and by enough
+// to shrink last year's gap to less than a dollar.
+pub spec fn blames_rounding_truly(case: Case, report: Report) -> Bool {
+  report.years.size == case.years.size and every at in 1..case.years.size {
+    if report.benefit == :ends(Ending { year: case.years[at].year, cause: :rounding }) {
+      rounds_away(gap_of(report.years[at - 1].taxable_value), case.years[at])
+    }
+  }
+}
+
+pub spec fn rounds_away(gap: Int, facts: TaxYear) -> Bool {
+  facts.inflation_percent is some(rate) and rate < 0 and gap * (1_000_000 + rate.units) < 1_000_000
+}
+
+// ---- The decisions' shares ----
+
+// The shares add up to the report's total, and no part of one is negative.
+pub spec fn shares_add_up(report: Report) -> Bool {
+  is_total(report.total, report.decisions.map(share => share.saving))
+    and every share in report.decisions { has_no_debt(share.saving) }
+}
+
+// ---- Taxing bodies ----
 
 // A body is listed if it sent a bill, even one that saves nothing, and otherwise it isn't.
 pub spec fn lists_who_billed(totals: Map<Text, Saving>, years: [RebuiltYear]) -> Bool {
@@ -228,6 +241,8 @@ pub spec fn takes_no_total_for_a_body(report: Report) -> Bool {
     }
   }
 }
+
+// ---- To check ----
 
 // Each thing to check is true of the case, and none that's true is left out.
 pub spec fn points_out_just_what_is_true(case: Case, report: Report) -> Bool {

@@ -36,35 +36,50 @@ pub data RebuiltYear {
   total: Saving,
 }
 
-// Fails with a cases.Problem or TooLarge.
+// Fails with a cases.Problem or TooLarge. The claims' terms are in promises.stet, under the same
+// headings.
 pub fn rebuild(case: Case) -> Report {
+  // Which cases get a report.
   claim never panics
   claim terminates
   claim if not is_sound(case) { fails Problem }
   claim if fails Problem(problem) { has_problem(case, problem) }
   claim if is_sound(case) and levy_count(case.years) <= levies_that_always_fit { succeeds }
+
+  // The rules, exactly. Most of the claims after this one say what must follow from them.
   claim if succeeds { is_sound(case) and follows_the_rules(case, result) }
+
+  // Taxable values.
   claim if succeeds { stays_under_market(case, result.years) }
   claim if succeeds { rests_on_possible_values(case) }
   claim if succeeds { holds_frozen_years(case, result.years) }
   claim if succeeds { stops_at_resets(case, result.years) }
+  claim if succeeds { parts_only_if_decided_or_frozen(case, result.years) }
+
+  // Refunds and totals.
   claim if succeeds { refunds_no_old_year(case, result.years) }
   claim if succeeds { harms_nobody(result.years) }
-  claim if succeeds { blames_rounding_truly(case, result) }
-  claim if succeeds { lasts_as_said(result) }
-  claim if succeeds { parts_only_if_decided_or_frozen(case, result.years) }
   claim if succeeds { adds_up(result) }
+
+  // When the benefit runs out.
+  claim if succeeds { lasts_as_said(result) }
+  claim if succeeds { blames_rounding_truly(case, result) }
+
+  // The decisions' shares. The terms that start with `decisions.` are in shares.stet.
   claim if succeeds { decisions.are_shares_for(case, case.years, result.decisions) }
   claim if succeeds { shares_add_up(result) }
   claim if succeeds {
     every share in result.decisions { decisions.ends_by_next_reset(case, share) }
   }
 
+  // Taxing bodies.
   claim if succeeds { lists_who_billed(result.bodies, result.years) }
   claim if succeeds { result.bodies.keys() == bodies_in_order(result.years) }
   claim if succeeds { bills_no_body_twice(result.years) }
   claim if succeeds { splits_no_body(result.bodies) }
   claim if succeeds { takes_no_total_for_a_body(result) }
+
+  // To check.
   claim if succeeds { points_out_just_what_is_true(case, result) }
   claim if succeeds {
     mixes_no_owners_in_silence(case, result.years, result.to_check)
