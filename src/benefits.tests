@@ -1,23 +1,11 @@
 import ./amounts { Dollars }
-import ./cases { Appeal, Case, Decision, Rules }
+import ./cases { Appeal }
+import ./house { rising, won }
 
-// The benefit of an appeal in 2021, of a house that was assessed and taxed at $400,000.
 fn benefit_of(corrected_market_value: Dollars, later: [TaxYear]) -> Benefit {
-  case = Case {
-    rules: Rules { cap_percent: 3, refund_years: 3 },
-    appeal: Appeal {
-      year: 2021,
-      claim_year: 2026,
-      original_taxable_value: 400_000,
-      corrected_market_value,
-    },
-    years: [TaxYear { year: 2021, market_value: 400_000 }] + later,
-  }
-
+  case = house.case(later, Appeal { ..house.appeal, corrected_market_value })
   find_benefit(case.years, values.carry_forward(case), case.last_year())
 }
-
-const rising = TaxYear { year: 2022, market_value: 500_000 }
 
 test "the benefit grows while both values are capped" {
   expect benefit_of(300_000, [rising]) == :continues(Standing { year: 2022, gap: 103_000 })
@@ -58,10 +46,6 @@ test "a resetting sale is the cause even if the market would have closed the gap
 
 test "an appeal that changes no taxable value has no benefit" {
   expect benefit_of(400_000, [rising]) == :never_began
-}
-
-fn won(facts: TaxYear, corrected_market_value: Dollars) -> TaxYear {
-  TaxYear { ..facts, decision: Decision { corrected_market_value } }
 }
 
 test "a benefit that stops and starts again runs out after its last gap" {

@@ -1,29 +1,23 @@
 import unicode
+import ./house
 
-const appeal = Appeal {
-  year: 2021,
-  claim_year: 2026,
-  original_taxable_value: 350_000,
-  corrected_market_value: 300_000,
+// The cap has held the roll below the market value, so a test can pass one without the other.
+const appeal = Appeal { ..house.appeal, claim_year: 2026, original_taxable_value: 350_000 }
+
+// The house, with just these years, and the same market value in each.
+fn in_years(years: [Year]) -> Case {
+  Case { ..house.case([], appeal), years: years.map(year => TaxYear { ..house.first_year, year }) }
 }
 
-fn case_of(won: Appeal, years: [Year]) -> Case {
-  Case {
-    rules: Rules { cap_percent: 3, refund_years: 3 },
-    appeal: won,
-    years: years.map(year => TaxYear { year, market_value: 400_000 }),
-  }
-}
-
-fn check_with(won: Appeal) { case_of(won, [2021]).check() }
+fn check_with(won: Appeal) { house.case([], won).check() }
 
 test "the years run on from the appeal's, with none missing or repeated" {
-  case_of(appeal, [2021, 2022, 2023]).check()
-  expect case_of(appeal, []).check() fails :no_years
-  expect case_of(appeal, [2020, 2021]).check() fails :unexpected_year(2021, 2020)
-  expect case_of(appeal, [2022, 2021]).check() fails :unexpected_year(2021, 2022)
-  expect case_of(appeal, [2021, 2023]).check() fails :unexpected_year(2022, 2023)
-  expect case_of(appeal, [2021, 2021]).check() fails :unexpected_year(2022, 2021)
+  in_years([2021, 2022, 2023]).check()
+  expect in_years([]).check() fails :no_years
+  expect in_years([2020, 2021]).check() fails :unexpected_year(2021, 2020)
+  expect in_years([2022, 2021]).check() fails :unexpected_year(2021, 2022)
+  expect in_years([2021, 2023]).check() fails :unexpected_year(2022, 2023)
+  expect in_years([2021, 2021]).check() fails :unexpected_year(2022, 2021)
 }
 
 test "an appeal can't raise a value" {
@@ -47,7 +41,7 @@ test "a taxable value above its market value is refused" {
 }
 
 test "additions may equal the market value that's given, but not pass it, in any year" {
-  var case = case_of(appeal, [2021, 2022, 2023, 2024])
+  var case = in_years([2021, 2022, 2023, 2024])
   case.years[2].sale = :resetting
 
   // In 2021, this is above the corrected market value.
@@ -60,7 +54,7 @@ test "additions may equal the market value that's given, but not pass it, in any
 }
 
 test "a reset in the appeal's year has to show on the roll" {
-  var case = case_of(appeal, [2021])
+  var case = in_years([2021])
   case.years[0].sale = :resetting
   expect case.check() fails :reset_below_market
 
@@ -69,7 +63,7 @@ test "a reset in the appeal's year has to show on the roll" {
 }
 
 test "a taxing body is listed once in a year" {
-  var case = case_of(appeal, [2021, 2022])
+  var case = in_years([2021, 2022])
   for edit facts in case.years {
     facts.levies = ["City", "School"].map(body => Levy { body, mills: 1, paid: 0 })
   }
@@ -80,7 +74,7 @@ test "a taxing body is listed once in a year" {
 }
 
 test "a taxing body's name is spelled one way, in every year" {
-  var case = case_of(appeal, [2021, 2022, 2023])
+  var case = in_years([2021, 2022, 2023])
   case.years[0].levies = ["Cañon", "Canon"].map(body => Levy { body, mills: 1, paid: 0 })
   case.years[2].levies = case.years[0].levies
   case.check()
@@ -92,7 +86,7 @@ test "a taxing body's name is spelled one way, in every year" {
 }
 
 test "a name that's only punctuation isn't blank, and is like any other such name" {
-  var case = case_of(appeal, [2021])
+  var case = in_years([2021])
   case.years[0].levies.push(Levy { body: "?", mills: 1, paid: 0 })
   case.check()
 
@@ -101,7 +95,7 @@ test "a name that's only punctuation isn't blank, and is like any other such nam
 }
 
 test "no taxing body is named Total, however it's spelled and whatever it charges" {
-  var case = case_of(appeal, [2021, 2022, 2023])
+  var case = in_years([2021, 2022, 2023])
   case.years[0].levies =
     ["Totals", "Total Fire", "Total 1"].map(body => Levy { body, mills: 1, paid: 0 })
   case.check()
@@ -147,13 +141,14 @@ test "a refund isn't claimed before the year that it's for" {
 }
 
 test "a claim in 2026 reaches back three years, and covers the years since" {
-  case = case_of(appeal, [2021])
+  case = in_years([2021])
   expect not case.is_refundable(2022)
   expect case.is_refundable(each(2023, 2026, 2027))
 }
 
 test "a decision is only in a later year, which may be after the claim's" {
-  var case = case_of(Appeal { ..appeal, claim_year: 2021 }, [2021, 2022])
+  var case = in_years([2021, 2022])
+  case.appeal.claim_year = 2021
   case.years[1].decision = Decision { corrected_market_value: 300_000 }
   case.check()
 
@@ -162,7 +157,7 @@ test "a decision is only in a later year, which may be after the claim's" {
 }
 
 fn check_later(decision: Decision) {
-  var case = case_of(appeal, [2021, 2022, 2023])
+  var case = in_years([2021, 2022, 2023])
   case.years[2].decision = decision
   case.check()
 }
@@ -178,14 +173,14 @@ test "a decision's values may equal their market values, but not pass them" {
 }
 
 test "additions may be above a later decision's market value" {
-  var case = case_of(appeal, [2021, 2022])
+  var case = in_years([2021, 2022])
   case.years[1].additions = 400_000
   case.years[1].decision = Decision { corrected_market_value: 0 }
   case.check()
 }
 
 test "a case may have 100 later decisions, and the 101st is named" {
-  var case = case_of(appeal, List.filled_by(300, at => Year(2021 + at)))
+  var case = in_years(List.filled_by(300, at => Year(2021 + at)))
   decision = Decision { corrected_market_value: 400_000 }
   for count in 1..=100 { case.years[2 * count].decision = decision }
   case.check()

@@ -1,34 +1,18 @@
-import ./amounts { Dollars, Tax }
+import ./amounts { Tax }
 import ./benefits { Ending, Standing }
-import ./cases { Appeal, Decision, Levy, Rules, TaxYear }
+import ./house { won }
 import ./reports
 
 fn county(paid: Tax) -> List<Levy> { [Levy { body: "County", mills: 10, paid }] }
 
-// An appeal of 2021 from $400,000 down to $300,000. Only 2021 is too old for a refund.
-fn case_of(later: [TaxYear]) -> Case {
-  Case {
-    rules: Rules { cap_percent: 3, refund_years: 3 },
-    appeal: Appeal {
-      year: 2021,
-      claim_year: 2025,
-      original_taxable_value: 400_000,
-      corrected_market_value: 300_000,
-    },
-    years: [TaxYear { year: 2021, market_value: 400_000, levies: county(4000) }] + later,
-  }
+const rising = TaxYear { ..house.rising, levies: county(4120) }
+
+fn shares_of(later: [TaxYear]) -> List<DecisionShare> {
+  reports.rebuild(house.case(later, levies: county(4000))).decisions
 }
-
-fn shares_of(later: [TaxYear]) -> List<DecisionShare> { reports.rebuild(case_of(later)).decisions }
-
-fn won(facts: TaxYear, corrected_market_value: Dollars) -> TaxYear {
-  TaxYear { ..facts, decision: Decision { corrected_market_value } }
-}
-
-const rising = TaxYear { year: 2022, market_value: 500_000, levies: county(4120) }
 
 test "with no later decision, the appeal's share is the whole report's" {
-  report = reports.rebuild(case_of([rising]))
+  report = reports.rebuild(house.case([rising], levies: county(4000)))
   expect report.decisions
     == [DecisionShare { year: 2021, saving: report.total, benefit: report.benefit }]
 }
@@ -65,7 +49,7 @@ test "a resetting sale ends the earlier shares, and a decision in its year start
 
 test "a later decision's market value isn't the cause of an earlier share's end" {
   halved = TaxYear { ..rising, inflation_percent: -50.0001 }
-  var case = case_of([won(halved, 199_999)])
+  var case = house.case([won(halved, 199_999)], levies: county(4000))
   case.appeal.corrected_market_value = 399_999
   report = reports.rebuild(case)
   expect report.benefit == :ends(Ending { year: 2022, cause: :market_value })
@@ -73,7 +57,7 @@ test "a later decision's market value isn't the cause of an earlier share's end"
 }
 
 test "the freeze is in the appeal's share, and a later decision adds to that" {
-  var case = case_of([won(rising, 200_000)])
+  var case = house.case([won(rising, 200_000)], levies: county(4000))
   case.appeal.freeze_years = 1
   expect reports.rebuild(case).decisions.map(share => (share.saving, share.benefit)) == [
     (Saving { refund: 1120, too_old: 1000 }, :continues(Standing { year: 2022, gap: 112_000 })),

@@ -1,26 +1,20 @@
 import ./amounts { Tax }
-import ./cases { Appeal, Decision, Levy, Rules }
+import ./cases { Appeal, Decision, Levy }
+import ./house
 
 fn school(paid: Tax) -> Levy { Levy { body: "School", mills: 10, paid } }
 fn county(paid: Tax) -> Levy { Levy { body: "County", mills: 5, paid } }
 fn fire(paid: Tax) -> Levy { Levy { body: "Fire", mills: 1, paid } }
 
-// An appeal from $400,000 down to $300,000, with the levies of its year and each later one.
-fn case_of(year: Year, claim_year: Year, levies: [List<Levy>]) -> Case {
-  Case {
-    rules: Rules { cap_percent: 3, refund_years: 3 },
-    appeal: Appeal {
-      year,
-      claim_year,
-      original_taxable_value: 400_000,
-      corrected_market_value: 300_000,
-    },
-    years: List.filled_by(levies.size, at => TaxYear {
-      year: year + at,
-      market_value: 470_000,
-      levies: levies[at],
-    }),
-  }
+// The house, if it's appealed in `year`. It has a year for each list of levies, at $470,000.
+fn billed(year: Year, claim_year: Year, levies: [List<Levy>]) -> Case {
+  years = List.filled_by(levies.size, at => TaxYear {
+    year: year + at,
+    market_value: 470_000,
+    levies: levies[at],
+  })
+
+  Case { rules: house.rules, appeal: Appeal { ..house.appeal, year, claim_year }, years }
 }
 
 fn to_check(case: Case) -> List<Doubt> { reports.rebuild(case).to_check }
@@ -30,7 +24,7 @@ fn missing(year: Year, body: Str, later_years: Int) -> Doubt {
 }
 
 test "every kind in one case, where old years and years with no levies miss no body" {
-  case = case_of(2021, 2026, [
+  case = billed(2021, 2026, [
     [school(4000), county(2000)],
     [county(2060)],
     [county(2000)],
@@ -48,7 +42,7 @@ test "every kind in one case, where old years and years with no levies miss no b
 }
 
 test "a body can be missing before its first levy, and again after it" {
-  case = case_of(2023, 2026, [
+  case = billed(2023, 2026, [
     [school(4000), county(2000)],
     [county(2000)],
     [fire(424.36)],
@@ -63,7 +57,7 @@ test "a body can be missing before its first levy, and again after it" {
 }
 
 test "a levy of 0 mills counts as given, and a year with no gap misses no body" {
-  var case = case_of(2021, 2025, [
+  var case = billed(2021, 2025, [
     [county(2000)],
     [county(2060), Levy { body: "School", mills: 0, paid: 0 }],
     [school(4700)],
@@ -76,23 +70,20 @@ test "a levy of 0 mills counts as given, and a year with no gap misses no body" 
 }
 
 test "additions that equal the market value end the gap, and earlier years still miss a body" {
-  var case = case_of(2024, 2026, [
-    [county(2000), school(4000)],
-    [county(2060)],
-    [county(2350), school(4700)],
-  ])
+  var case =
+    billed(2024, 2026, [[county(2000), school(4000)], [county(2060)], [county(2350), school(4700)]])
   case.years[2].additions = 470_000
   expect reports.rebuild(case).total.refund == 2015
   expect to_check(case) == [missing(2025, "School", later_years: 0)]
 }
 
 test "a year after the claim's can miss a body" {
-  expect to_check(case_of(2021, 2021, [[county(2000), fire(400)], [county(2060)]]))
+  expect to_check(billed(2021, 2021, [[county(2000), fire(400)], [county(2060)]]))
     == [missing(2022, "Fire", later_years: 0)]
 }
 
 test "a set value that isn't used comes first in its year, even one that's too old" {
-  var case = case_of(2021, 2026, [[county(1)], [county(1)]])
+  var case = billed(2021, 2026, [[county(1)], [county(1)]])
   case.years[1].decision = Decision {
     corrected_market_value: 470_000,
     corrected_taxable_value: 309_001,
@@ -106,7 +97,7 @@ test "a set value that isn't used comes first in its year, even one that's too o
 }
 
 test "a set value that's the year's own, or lower, isn't pointed out" {
-  var case = case_of(2021, 2022, [[county(2000)], [county(2060)]])
+  var case = billed(2021, 2022, [[county(2000)], [county(2060)]])
   case.years[1].decision = Decision {
     corrected_market_value: 470_000,
     corrected_taxable_value: each(309_000, 308_999),
@@ -116,7 +107,7 @@ test "a set value that's the year's own, or lower, isn't pointed out" {
 }
 
 test "a gap that a later decision opens again is checked like any other" {
-  var case = case_of(2021, 2024, [[county(2000)], [], []])
+  var case = billed(2021, 2024, [[county(2000)], [], []])
   case.years[1].sale = :resetting
   expect to_check(case) == []
 
@@ -130,7 +121,7 @@ fn spanned(year: Year, refund_before: Usd) -> Doubt {
 }
 
 test "each resetting sale between two refunds is pointed out, first in its year" {
-  var case = case_of(2021, 2024, [[county(2000)], [county(2060)], [county(2350)], [county(2350)]])
+  var case = billed(2021, 2024, [[county(2000)], [county(2060)], [county(2350)], [county(2350)]])
   case.years[1].sale = :exempt
   case.years[2].sale = :resetting
   case.years[3].sale = :resetting
@@ -153,7 +144,7 @@ test "each resetting sale between two refunds is pointed out, first in its year"
 }
 
 test "a saving that's too old or unpaid isn't a refund on its side of a sale" {
-  var case = case_of(2021, 2022, [[county(2000)], [county(2350)]])
+  var case = billed(2021, 2022, [[county(2000)], [county(2350)]])
   case.years[1].sale = :resetting
   case.years[1].decision = Decision { corrected_market_value: 400_000 }
   expect to_check(case) == [spanned(2022, 500)]

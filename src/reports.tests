@@ -1,6 +1,7 @@
 import ./amounts { Tax }
 import ./benefits { Ending }
-import ./cases { Appeal, Decision, Levy, Rules }
+import ./cases { Appeal, Decision, Levy }
+import ./house
 
 // The county takes 5 mills, and the school 10 mills after an exemption.
 fn levies(county: Tax, school: Tax) -> List<Levy> {
@@ -11,26 +12,17 @@ fn levies(county: Tax, school: Tax) -> List<Levy> {
 }
 
 // The first year is too old, the school's 2023 bill was $500 short, and a sale resets 2024.
-fn sold_house() -> Case {
-  Case {
-    rules: Rules { cap_percent: 3, refund_years: 3 },
-    appeal: Appeal {
-      year: 2021,
-      claim_year: 2025,
-      original_taxable_value: 400_000,
-      corrected_market_value: 300_000,
-    },
-    years: [
-      TaxYear { year: 2021, market_value: 400_000, levies: levies(2000, 3750) },
-      TaxYear { year: 2022, market_value: 450_000, levies: levies(2060, 3870) },
-      TaxYear { year: 2023, market_value: 500_000, levies: levies(2121.80, 3493.60) },
-      TaxYear { year: 2024, market_value: 520_000, sale: :resetting, levies: levies(9999, 9999) },
-    ],
-  }
-}
+const sold = house.case(
+  [
+    TaxYear { year: 2022, market_value: 450_000, levies: levies(2060, 3870) },
+    TaxYear { year: 2023, market_value: 500_000, levies: levies(2121.80, 3493.60) },
+    TaxYear { year: 2024, market_value: 520_000, sale: :resetting, levies: levies(9999, 9999) },
+  ],
+  levies: levies(2000, 3750),
+)
 
 test "refunds by year and by taxing body" {
-  report = rebuild(sold_house())
+  report = rebuild(sold)
   expect report.years.map(rebuilt => rebuilt.total) == [
     Saving { too_old: 1500 },
     Saving { refund: 1545 },
@@ -46,7 +38,7 @@ test "refunds by year and by taxing body" {
 }
 
 test "bodies are listed in the order of their first bills, even if they save nothing" {
-  var case = sold_house()
+  var case = copy sold
   case.years[0].levies.reverse()
   case.years[3].levies.insert(0, Levy { body: "Airport", mills: 1, paid: 520 })
   bodies = rebuild(case).bodies
@@ -55,7 +47,7 @@ test "bodies are listed in the order of their first bills, even if they save not
 }
 
 test "only the years of the appeal and of later decisions have their market values corrected" {
-  var case = sold_house()
+  var case = copy sold
   expect rebuild(case).years.map(rebuilt => Int(rebuilt.market_value))
     == [300_000, 450_000, 500_000, 520_000]
 
@@ -65,13 +57,13 @@ test "only the years of the appeal and of later decisions have their market valu
 }
 
 test "an old year needs no bills to pass its value forward" {
-  var case = sold_house()
+  var case = copy sold
   case.years[0].levies.clear()
   expect rebuild(case).total == Saving { refund: 2636.35, unpaid: 500 }
 }
 
 test "a case that's refused has no report" {
-  expect rebuild(Case { ..sold_house(), years: [] }) fails cases.Problem.no_years
+  expect rebuild(Case { ..sold, years: [] }) fails cases.Problem.no_years
 }
 
 // Each levy saves a trillion dollars.
@@ -79,7 +71,7 @@ fn huge_case(levy_count: Size) -> Case {
   most: Dollars = 1_000_000_000_000
   huge = List.filled_by(levy_count, at => Levy { body: "b{at}", mills: 1000, paid: Tax(most) })
   Case {
-    rules: Rules { cap_percent: 3, refund_years: 3 },
+    rules: house.rules,
     appeal: Appeal {
       year: 2021,
       claim_year: 2021,

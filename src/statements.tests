@@ -1,24 +1,11 @@
 // main.tests compares a whole statement. These cover the lines that its example doesn't have.
 import ./benefits { Ending, Standing }
-import ./cases { Appeal, Case, Levy, Rules, TaxYear }
-
-// An appeal of 2021 from $400,000 down to $300,000, with the refund claimed that year.
-fn case_with(levies: [Levy]) -> Case {
-  Case {
-    rules: Rules { cap_percent: 3, refund_years: 3 },
-    appeal: Appeal {
-      year: 2021,
-      claim_year: 2021,
-      original_taxable_value: 400_000,
-      corrected_market_value: 300_000,
-    },
-    years: [TaxYear { year: 2021, market_value: 400_000, levies }],
-  }
-}
+import ./cases { Case, Levy, Rules, TaxYear }
+import ./house
 
 fn statement_of(case: Case) -> Text { statement(reports.rebuild(case)) }
 
-fn statement_with(levies: [Levy]) -> Text { statement_of(case_with(levies)) }
+fn statement_with(levies: [Levy]) -> Text { statement_of(house.claimed_at_once(levies)) }
 
 // The lines under "To check", or none if the statement has no such heading.
 fn lines_to_check(case: Case) -> List<Text>? {
@@ -34,7 +21,7 @@ test "a plain case has a short summary, and nothing to check" {
 }
 
 test "the summary has a line for a cent that's unpaid or too old, and none for the other" {
-  var case = case_with([Levy { body: "City", mills: 0.0001, paid: 0 }])
+  var case = house.claimed_at_once([Levy { body: "City", mills: 0.0001, paid: 0 }])
   expect summary(reports.rebuild(case)).starts_with(
     "The refund is $0.00.\nAnother $0.01 comes off tax that hasn't been paid.\nThe benefit"
   )
@@ -60,7 +47,7 @@ test "a year that could be refunded but has no levies is pointed out" {
 }
 
 test "a year with no levies is left out once it's too old" {
-  var case = case_with([])
+  var case = house.claimed_at_once([])
   case.years.push(TaxYear { year: 2022, market_value: 450_000, sale: :resetting })
   case.appeal.claim_year = 2024
   expect lines_to_check(case) == ["2021: the taxable value is lower, but no levies were given."]
@@ -70,7 +57,7 @@ test "a year with no levies is left out once it's too old" {
 }
 
 test "a year with no levies is left out if it has no gap" {
-  var case = case_with([])
+  var case = house.claimed_at_once([])
   case.years.push(TaxYear { year: 2022, market_value: 450_000, sale: :resetting })
   case.appeal.corrected_market_value = 399_999
   expect lines_to_check(case) == ["2021: the taxable value is lower, but no levies were given."]
@@ -81,7 +68,7 @@ test "a year with no levies is left out if it has no gap" {
 
 test "each payment that's a cent off is pointed out, even in a year that's too old or has no gap" {
   short = Levy { body: "City", mills: 10, paid: 3999.99 }
-  var case = case_with([
+  var case = house.claimed_at_once([
     Levy { body: "School", mills: 10, paid: 4000.01 },
     Levy { body: "County", mills: 10, paid: 4000 },
     short,
@@ -104,7 +91,7 @@ test "an overpayment is pointed out, and a name can't add a line of its own" {
 }
 
 test "a payment of just the corrected tax is pointed out in its place, even if it's too old or zero" {
-  var case = case_with([
+  var case = house.claimed_at_once([
     Levy { body: "City", mills: 10, paid: 2999.99 },
     Levy { body: "A\nB", mills: 10, paid: 3000 },
     Levy { body: "County", mills: 10, paid: 3000.01 },
@@ -122,7 +109,7 @@ test "a payment of just the corrected tax is pointed out in its place, even if i
 }
 
 test "a missing body's name can't add a line of its own" {
-  var case = case_with([Levy { body: "A\nB", mills: 10, paid: 4000 }])
+  var case = house.claimed_at_once([Levy { body: "A\nB", mills: 10, paid: 4000 }])
   city = Levy { body: "City", mills: 10, paid: 4120 }
   case.years.push(TaxYear { year: 2022, market_value: 450_000, levies: [city] })
   expect lines_to_check(case)
@@ -130,7 +117,7 @@ test "a missing body's name can't add a line of its own" {
 }
 
 test "a case that stops before the claim's year doesn't pass for complete" {
-  var case = case_with([Levy { body: "City", mills: 10, paid: 4000 }])
+  var case = house.claimed_at_once([Levy { body: "City", mills: 10, paid: 4000 }])
   case.appeal.claim_year = 2026
   expect lines_to_check(case) == [
     "2023: the benefit may have lasted, but this year wasn't given.",
@@ -141,7 +128,7 @@ test "a case that stops before the claim's year doesn't pass for complete" {
 }
 
 test "a freeze asks for more years until its length or a later resetting sale ends it" {
-  var case = case_with([Levy { body: "City", mills: 10, paid: 4000 }])
+  var case = house.claimed_at_once([Levy { body: "City", mills: 10, paid: 4000 }])
   case.years[0].sale = each(:resetting, :exempt)
   case.years.push(TaxYear { year: 2022, market_value: 300_000, sale: :exempt })
   case.appeal.claim_year = 2024
@@ -159,7 +146,7 @@ test "a freeze asks for more years until its length or a later resetting sale en
 }
 
 test "a case that stops in a freeze with a gap open says that the benefit may have lasted" {
-  var case = case_with([Levy { body: "City", mills: 10, paid: 4000 }])
+  var case = house.claimed_at_once([Levy { body: "City", mills: 10, paid: 4000 }])
   case.appeal.claim_year = 2022
   case.appeal.freeze_years = 1
   expect lines_to_check(case) == ["2022: the benefit may have lasted, but this year wasn't given."]
@@ -179,7 +166,7 @@ test "To check names just the years whose refunds are lost to what a case leaves
   drawn: Omissions,
 ) {
   // With a cap of 0, every bill is paid as rebuilt, and so isn't pointed out itself.
-  var whole = case_with([Levy { body: "City", mills: 10, paid: 4000 }])
+  var whole = house.claimed_at_once([Levy { body: "City", mills: 10, paid: 4000 }])
   whole.rules = Rules { cap_percent: 0, refund_years: drawn.refund_years }
   whole.appeal.claim_year = 2021 + drawn.years_to_claim
   for later in 1..=max(drawn.years_to_claim, drawn.years_kept) {
@@ -216,7 +203,7 @@ data Forgotten {
 
 test "To check accounts for each refund that's lost to a levy that's left out" (drawn: Forgotten) {
   // With a cap of 0, every bill is paid as rebuilt, and so isn't pointed out itself.
-  var given = case_with([]), bodies = List<BodyNumber>()
+  var given = house.claimed_at_once([]), bodies = List<BodyNumber>()
   given.rules = Rules { cap_percent: 0, refund_years: drawn.refund_years }
   given.appeal.claim_year = 2026
   given.years.clear()
@@ -280,7 +267,7 @@ test "a statement grows in step with its case, and has all of each name" (
   name_sizes: List<NameSize>,
   later_years: u8,
 ) {
-  var case = case_with(List.filled_by(name_sizes.size, at => Levy {
+  var case = house.claimed_at_once(List.filled_by(name_sizes.size, at => Levy {
     body: "{at}{"Z".repeat(name_sizes[at])}",
     mills: 10,
     paid: 4000,

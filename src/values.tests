@@ -1,5 +1,4 @@
-const rules = Rules { cap_percent: 3, refund_years: 3 }
-const rising = TaxYear { year: 2022, market_value: 500_000 }
+import ./house { appeal, rising, rules }
 
 test "the value rises by the cap, rounded down to a dollar" {
   expect next_value(rules, 200_000, rising) == 206_000
@@ -26,24 +25,12 @@ test "only a resetting sale lifts the cap" {
   expect next_value(rules, 200_000, TaxYear { ..rising, sale: :exempt }) == 206_000
 }
 
-const appeal = Appeal {
-  year: 2021,
-  claim_year: 2026,
-  original_taxable_value: 400_000,
-  corrected_market_value: 300_000,
-}
-
-// A house that was assessed at $400,000 in the year of the appeal.
-fn case_of(won: Appeal, later: [TaxYear]) -> Case {
-  Case { rules, appeal: won, years: [TaxYear { year: 2021, market_value: 400_000 }] + later }
-}
-
 fn pairs(case: Case) -> List<(Int, Int)> {
   carry_forward(case).map(values => (Int(values.original), Int(values.corrected)))
 }
 
 test "the correction compounds, takes in an addition, and stops at a reset" {
-  case = case_of(appeal, [
+  case = house.case([
     rising,
     TaxYear { year: 2023, market_value: 600_000, additions: 50_000 },
     TaxYear { year: 2024, market_value: 650_000, sale: :resetting },
@@ -59,25 +46,25 @@ test "the correction compounds, takes in an addition, and stops at a reset" {
 }
 
 test "a buyer's appeal of the reset value carries forward" {
-  var case = case_of(appeal, [rising])
+  var case = house.case([rising])
   case.years[0].sale = :resetting
   expect pairs(case) == [(400_000, 300_000), (412_000, 309_000)]
 }
 
 test "a value that the cap held below the corrected market value stays as it is" {
   capped = Appeal { ..appeal, original_taxable_value: 250_000 }
-  expect pairs(case_of(capped, [rising])) == [(250_000, 250_000), (257_500, 257_500)]
+  expect pairs(house.case([rising], capped)) == [(250_000, 250_000), (257_500, 257_500)]
 }
 
 test "a decision can set the taxable value itself" {
   ordered = Appeal { ..appeal, original_taxable_value: 250_000, corrected_taxable_value: 200_000 }
-  expect pairs(case_of(ordered, [rising])) == [(250_000, 200_000), (257_500, 206_000)]
+  expect pairs(house.case([rising], ordered)) == [(250_000, 200_000), (257_500, 206_000)]
 }
 
 // The corrected values in 2022 and 2023, if 2022 has these facts and a decision.
 fn decided_values(facts: TaxYear, market: Dollars, set_value: Dollars? = none) -> List<Int> {
   decision = Decision { corrected_market_value: market, corrected_taxable_value: set_value }
-  case = case_of(appeal, [TaxYear { ..facts, decision }, TaxYear { ..rising, year: 2023 }])
+  case = house.case([TaxYear { ..facts, decision }, TaxYear { ..rising, year: 2023 }])
   pairs(case)[1..].map(pair => pair.1)
 }
 
@@ -98,7 +85,7 @@ test "a later decision comes after that year's additions and reset" {
 }
 
 fn frozen_for(freeze_years: Int, later: [TaxYear]) -> List<(Int, Int)> {
-  pairs(case_of(Appeal { ..appeal, freeze_years }, later))[1..]
+  pairs(house.case(later, Appeal { ..appeal, freeze_years }))[1..]
 }
 
 fn rising_in(year: Int) -> TaxYear { TaxYear { ..rising, year } }
@@ -133,14 +120,14 @@ test "a resetting sale ends the freeze for good" {
 }
 
 test "a buyer's appeal of the reset value keeps its freeze" {
-  var case = case_of(Appeal { ..appeal, freeze_years: 1 }, [rising])
+  var case = house.case([rising], Appeal { ..appeal, freeze_years: 1 })
   case.years[0].sale = :resetting
   expect pairs(case) == [(400_000, 300_000), (412_000, 300_000)]
 }
 
 test "a frozen year opens a gap where there was none" {
   capped = Appeal { ..appeal, original_taxable_value: 250_000, freeze_years: 1 }
-  expect pairs(case_of(capped, [rising])) == [(250_000, 250_000), (257_500, 250_000)]
+  expect pairs(house.case([rising], capped)) == [(250_000, 250_000), (257_500, 250_000)]
   expect frozen_for(2, [TaxYear { ..rising, market_value: 200_000 }, rising_in(2023)])
     == [(200_000, 200_000), (206_000, 200_000)]
 }
