@@ -34,20 +34,15 @@ pub fn carry_through(case: Case, through: Int) -> List<Values> {
 
   var values = appealed_values(case.appeal, through)
   var history: List<Values> = [values]
-  var is_frozen = through >= case.appeal.year  // The freeze is part of the appeal.
+  frozen = if through >= case.appeal.year { frozen_years(case) } else { 0 }
   for at in 1..case.years.size {
     invariant history.size == at
       and values == history[at - 1]
       and is_carried(case, through, history)
-    invariant is_frozen == (through >= case.appeal.year and freeze_reaches(case, at - 1))
 
     facts = case.years[at]
-
-    // No correction carries past a reset, so one ends the freeze for good.
-    if at > case.appeal.freeze_years or facts.resets() { is_frozen = false }
-
     usual = next_value(case.rules, values.corrected, facts)
-    held = if is_frozen { min(usual, values.corrected + facts.additions) } else { usual }
+    held = if at <= frozen { min(usual, values.corrected + facts.additions) } else { usual }
     values = Values {
       original: next_value(case.rules, values.original, facts),
       corrected: lowered(held, facts.decision_through(through)),
@@ -59,13 +54,25 @@ pub fn carry_through(case: Case, through: Int) -> List<Values> {
   history
 }
 
+// How many years after the appeal's are frozen, which may be more than the case has. No correction
+// carries past a reset, so one ends the freeze for good.
+fn frozen_years(case: Case) -> Int {
+  require not case.years.is_empty()
+
+  claim every at: Int { (at <= result) == freeze_reaches(case, at) }
+
+  agreed = case.appeal.freeze_years
+  before_reset = case.years[1..].find_where(facts => facts.resets()) else return agreed
+  min(agreed, before_reset)
+}
+
 // Says whether the freeze covers the year after the last that's given, so far as the case shows.
 pub fn is_freeze_running(case: Case) -> Bool {
   require not case.years.is_empty()
 
   claim result == freeze_reaches(case, case.years.size)
 
-  case.years.size <= case.appeal.freeze_years and not case.years[1..].any(facts => facts.resets())
+  case.years.size <= frozen_years(case)
 }
 
 // Says that a history starts with what the appeal decided, and then follows the rules each year,
