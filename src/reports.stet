@@ -6,7 +6,7 @@ import json { Json }
 import ./amounts { Dollars, Usd, Year }
 import ./benefits { Benefit, Ending }
 import ./bills { Bill, Saving, has_bill_from, is_bill_for, is_fair }
-import ./cases { Case, Problem, TaxYear, has_problem, is_sound }
+import ./cases { Appeal, Case, Problem, TaxYear, has_problem, is_sound }
 import ./decisions { DecisionShare }
 import ./doubts { Doubt }
 import ./names
@@ -135,21 +135,20 @@ fn rebuild_year(case: Case, facts: TaxYear, taxable_value: Values) -> RebuiltYea
     rebuilt.push(bill)
   }
 
-  is_appealed = facts.year == case.appeal.year
-  market_value = if is_appealed {
-    case.appeal.corrected_market_value
-  } else {
-    facts.market_value_through(facts.year)
-  }
-
   RebuiltYear {
     year: facts.year,
-    market_value,
+    market_value: decided_market_value(case.appeal, facts),
     taxable_value,
     is_refundable,
     bills: rebuilt,
     total,
   }
+}
+
+// A decision corrects only its own year's market value, and the appeal is the first year's.
+fn decided_market_value(appeal: Appeal, facts: TaxYear) -> Dollars {
+  if facts.year == appeal.year { return appeal.corrected_market_value }
+  facts.decision?.corrected_market_value else facts.market_value
 }
 
 // Says that a year's bills are fair, and that its total is their sum.

@@ -1,6 +1,6 @@
 import ./amounts { Tax }
 import ./benefits { Ending }
-import ./cases { Appeal, Decision, Levy }
+import ./cases { Decision, Levy }
 import ./house
 
 // The county takes 5 mills, and the school 10 mills after an exemption.

@@ -20,7 +20,7 @@ pub proof fn a_longer_freeze_only_helps(case: Case, longer: Case) {
 pub spec fn differ_only_in_a_longer_freeze(case: Case, longer: Case) -> Bool {
   case.rules == longer.rules
     and case.years == longer.years
-    and case.appeal == cases.Appeal { ..longer.appeal, freeze_years: case.appeal.freeze_years }
+    and case.appeal == Appeal { ..longer.appeal, freeze_years: case.appeal.freeze_years }
     and case.appeal.freeze_years <= longer.appeal.freeze_years
 }
 
