@@ -1,10 +1,13 @@
-import ./amounts { Dollars }
 import ./cases { Appeal }
 import ./house { rising, won }
+import ./values
 
 fn benefit_of(corrected_market_value: Dollars, later: [TaxYear]) -> Benefit {
   case = house.case(later, Appeal { ..house.appeal, corrected_market_value })
-  find_benefit(case.years, values.carry_forward(case), case.last_year())
+  case.check()
+  through = case.last_year()
+  corrected = values.corrected_values(case, through)
+  find_benefit(case.years, values.original_values(case), corrected, through)
 }
 
 test "the benefit grows while both values are capped" {

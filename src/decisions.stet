@@ -2,14 +2,14 @@
 // out. The appeal is the first decision.
 part shares
 
-import ./amounts { Year }
+import ./amounts { Dollars, Year }
 import ./benefits { Benefit }
 import ./bills { Saving }
 import ./cases { Case, Levy, TaxYear, can_be_carried }
 import ./sums {
   SavingPart, TooLarge, cents_of, could_come_from, has_no_debt, levies_that_always_fit, levy_count,
 }
-import ./values { Values, value_through }
+import ./values { Values, corrected_at, final_year, original_at, value_before }
 
 pub data DecisionShare {
   year: Year,
@@ -33,96 +33,79 @@ pub fn find_shares(case: Case) -> List<DecisionShare> {
   claim if succeeds {
     every part: SavingPart {
       result.sum(share => cents_of(part, share.saving))
-        == cents_through(case, case.appeal.year + case.years.size - 1, part)
+        == cents_through(case, final_year(case), part)
     }
   }
 
-  prove every part: SavingPart { cents_through(case, case.appeal.year - 1, part) == 0 } by {
-    no_decision_saves_nothing(case, part)
-  }
+  original = values.original_values(case)
 
-  var shares = List<DecisionShare>(), earlier = Saving {}
+  // The taxable values and the total, with just the decisions that have their shares so far.
+  var before = original, earlier = Saving {}
+  var shares = List<DecisionShare>()
   for at, facts in case.years {
     invariant has_no_debt(earlier) and every share in shares { has_no_debt(share.saving) }
     invariant every share in shares { ends_by_next_reset(case, share) }
     invariant are_shares_for(case, case.years[..at], shares)
+    invariant before == values_before(case, case.appeal.year + at)
     invariant every part: SavingPart {
-      cents_of(part, earlier) == cents_through(case, case.appeal.year + at - 1, part)
+      cents_of(part, earlier) == cents_before(case, case.appeal.year + at, part)
         and cents_of(part, earlier) == shares.sum(share => cents_of(part, share.saving))
     }
 
     proof a_year_only_adds(case, at, :refund)
     proof a_year_only_adds(case, at, :unpaid)
     proof a_year_only_adds(case, at, :too_old)
+    proof only_a_decision_changes_values(case, at)
     if at > 0 and facts.decision is none { continue }
 
-    total = saving_through(case, facts.year)
-    benefit = added_benefit(case, facts.year)
+    after = values.corrected_values(case, through: facts.year)
+    proof values_give_the_total(case, facts.year, original, after)
+    total = total_saving(case, original, after)
+    benefit = benefits.find_benefit(case.years, before, after, through: facts.year)
     share = DecisionShare { year: facts.year, saving: total.minus(earlier), benefit }
     proof resets_end_a_share(case, share)
     shares.push(share)
+    before = after
     earlier = total
   }
 
   shares
 }
 
-// The case's total, if it had no decision after the year `through`. This runs for each decision, so
-// it builds no bills.
-fn saving_through(case: Case, through: Year) -> Saving {
-  proved require can_be_carried(case)
+// The case's total, if these were its taxable values. This runs for each decision, so it builds no
+// bills.
+fn total_saving(case: Case, original: [Dollars], corrected: [Dollars]) -> Saving {
+  proved require case.years.size == original.size == corrected.size
+  proved require every at in 0..case.years.size { corrected[at] <= original[at] }
 
   claim never panics
   claim if levy_count(case.years) <= levies_that_always_fit { succeeds }
   claim if succeeds { has_no_debt(result) }
   claim if succeeds {
-    every part: SavingPart { cents_of(part, result) == cents_through(case, through, part) }
+    every part: SavingPart {
+      cents_of(part, result) == cents_between(case, original, corrected, part)
+    }
   }
-
-  history = values.carry_through(case, through)
-  proof values.carried_history_is_unique(case, through, history)
 
   var total = Saving {}
   for at, facts in case.years {
     invariant could_come_from(total, levy_count(case.years[..at]))
 
     is_refundable = case.is_refundable(facts.year)
+    taxable = Values { original: original[at], corrected: corrected[at] }
     spec before = total
     for position, levy in facts.levies {
       invariant could_come_from(total, levy_count(case.years[..at]) + position)
       invariant every part: SavingPart {
         cents_of(part, total)
-          == cents_of(part, before) + cents_on(
-            facts.levies[..position],
-            history[at].original,
-            history[at].corrected,
-            is_refundable,
-            part,
-          )
+          == cents_of(part, before)
+            + cents_on(facts.levies[..position], original[at], corrected[at], is_refundable, part)
       }
 
-      saving = bills.saving_on(levy, history[at], is_refundable)
+      saving = bills.saving_on(levy, taxable, is_refundable)
       total = total.plus(saving) else fail TooLarge {}
     }
   }
 
   total
-}
-
-fn added_benefit(case: Case, year: Year) -> Benefit {
-  proved require can_be_carried(case)
-
-  claim benefits.describes(result, case.years, values_around(case, year), year)
-
-  before = values.carry_through(case, year - 1)
-  after = values.carry_through(case, year)
-  proof values.carried_history_is_unique(case, year - 1, before)
-  proof values.carried_history_is_unique(case, year, after)
-
-  compared = List.filled_by(case.years.size, at => Values {
-    original: before[at].corrected,
-    corrected: after[at].corrected,
-  })
-
-  benefits.find_benefit(case.years, compared, through: year)
 }

@@ -7,10 +7,10 @@ part of reports
 // The report has the values, the bills and the benefit that the rules give for the case.
 pub spec fn follows_the_rules(case: Case, report: Report) -> Bool {
   history = report.years.map(rebuilt => rebuilt.taxable_value)
-  last_year = case.appeal.year + case.years.size - 1
+  (original, corrected) = (history.map(each => each.original), history.map(each => each.corrected))
   history.size == case.years.size
-    and values.is_carried(case, last_year, history)
-    and benefits.describes(report.benefit, case.years, history, last_year)
+    and values.is_carried(case, history)
+    and benefits.describes(report.benefit, case.years, original, corrected, final_year(case))
     and every at in 0..history.size {
       is_year_for(case, case.years[at], history[at], report.years[at])
     }

@@ -14,7 +14,7 @@ import ./sums {
   SavingPart, TooLarge, cents_of, could_come_from, has_no_debt, have_same_totals, is_total,
   is_within_sum, levies_that_always_fit, levy_count, sums_fit,
 }
-import ./values { Values, gap_of }
+import ./values { Values, final_year, gap_of }
 
 pub data Report {
   years: List<RebuiltYear>,
@@ -88,7 +88,7 @@ pub fn rebuild(case: Case) -> Report {
   claim if succeeds { offers_no_saving_twice_in_silence(result) }
 
   history = values.carry_forward(case)
-  proof values.carried_history_is_safe(case, case.last_year(), history)
+  proof values.carried_history_is_safe(case, history)
 
   var years = List<RebuiltYear>(), total = Saving {}
   for at, facts in case.years {
@@ -109,7 +109,12 @@ pub fn rebuild(case: Case) -> Report {
   proof only_levies_are_billed(case, history, years)
   shares = decisions.find_shares(case)
   proof total_is_through_last_year(case, history, years, total)
-  benefit = benefits.find_benefit(case.years, history, case.last_year())
+  benefit = benefits.find_benefit(
+    case.years,
+    before: history.map(each => each.original),
+    after: history.map(each => each.corrected),
+    through: case.last_year(),
+  )
   to_check = doubts.find_doubts(case, years, bodies.keys(), total.refund)
   proof spanned_sales_are_pointed_out(case, years, total, to_check)
   Report { years, bodies, decisions: shares, total, benefit, to_check }

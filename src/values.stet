@@ -1,5 +1,5 @@
 // Carries taxable value from year to year, both as it was assessed and as the decisions correct it.
-import ./amounts { Change, Dollars, whole_percent }
+import ./amounts { Change, Dollars, Year, whole_percent }
 import ./cases {
   Appeal, Case, Decision, Problem, Rules, TaxYear, can_be_carried, has_problem, is_sound,
 }
@@ -17,41 +17,59 @@ pub spec fn gap_of(values: Values) -> Int { values.original - values.corrected }
 pub fn carry_forward(case: Case) -> List<Values> {
   claim succeeds == is_sound(case)
   claim if fails Problem(problem) { has_problem(case, problem) }
-  claim if succeeds {
-    result.size == case.years.size and is_carried(case, case.appeal.year + result.size - 1, result)
-  }
+  claim if succeeds { result.size == case.years.size and is_carried(case, result) }
 
   case.check()
-  carry_through(case, case.last_year())
+  original = original_values(case)
+  corrected = corrected_values(case, through: case.last_year())
+  history = List.filled_by(case.years.size, at => Values {
+    original: original[at],
+    corrected: corrected[at],
+  })
+
+  proof plain_values_are_carried(case, history)
+  history
 }
 
-// The same, for a case that has been checked, and without any decision after the year `through`.
-// That may be before the appeal's year, and then nothing is corrected.
-pub fn carry_through(case: Case, through: Int) -> List<Values> {
+// Returns each year's taxable value as it stood on the roll, for a case that has been checked.
+pub fn original_values(case: Case) -> List<Dollars> {
   proved require can_be_carried(case)
 
-  claim result.size == case.years.size and is_carried(case, through, result)
+  claim result.size == case.years.size
+  claim every at in 0..result.size { result[at] == original_at(case, at) }
 
-  var values = appealed_values(case.appeal, through)
-  var history: List<Values> = [values]
-  frozen = if through >= case.appeal.year { frozen_years(case) } else { 0 }
+  var values: List<Dollars> = [case.appeal.original_taxable_value]
   for at in 1..case.years.size {
-    invariant history.size == at
-      and values == history[at - 1]
-      and is_carried(case, through, history)
+    invariant values.size == at and every done in 0..at { values[done] == original_at(case, done) }
 
-    facts = case.years[at]
-    usual = next_value(case.rules, values.corrected, facts)
-    held = if at <= frozen { min(usual, values.corrected + facts.additions) } else { usual }
-    values = Values {
-      original: next_value(case.rules, values.original, facts),
-      corrected: lowered(held, facts.decision_through(through)),
-    }
-
-    history.push(values)
+    values.push(next_value(case.rules, values[at - 1], case.years[at]))
   }
 
-  history
+  values
+}
+
+// The same, once it's corrected by the appeal, by its freeze, and by the later decisions up to the
+// year `through`.
+pub fn corrected_values(case: Case, through: Year) -> List<Dollars> {
+  proved require can_be_carried(case)
+
+  claim result.size == case.years.size
+  claim every at in 0..result.size { result[at] == corrected_at(case, through, at) }
+
+  frozen = frozen_years(case)
+  var values: List<Dollars> = [appealed_value(case.appeal)]
+  for at in 1..case.years.size {
+    invariant values.size == at
+      and every done in 0..at { values[done] == corrected_at(case, through, done) }
+
+    facts = case.years[at]
+    previous = values[at - 1]
+    usual = next_value(case.rules, previous, facts)
+    held = if at <= frozen { min(usual, previous + facts.additions) } else { usual }
+    values.push(lowered(held, facts.decision_through(through)))
+  }
+
+  values
 }
 
 // How many years after the appeal's are frozen, which may be more than the case has. No correction
@@ -76,22 +94,24 @@ pub fn is_freeze_running(case: Case) -> Bool {
 }
 
 // Says that a history starts with what the appeal decided, and then follows the rules each year,
-// with the decisions up to the year `through`.
-pub spec fn is_carried(case: Case, through: Int, history: [Values]) -> Bool {
+// with all of the case's decisions.
+pub spec fn is_carried(case: Case, history: [Values]) -> Bool {
   1 <= history.size <= case.years.size
     and history[0].original == case.appeal.original_taxable_value
-    and history[0].corrected == first_value(case.appeal, through)
+    and history[0].corrected == first_value(case.appeal)
     and every at in 1..history.size {
       facts = case.years[at]
       (last, this) = (history[at - 1], history[at])
-      ceiling = ceiling_at(case, through, at, last.corrected)
+      ceiling = ceiling_at(case, final_year(case), at, last.corrected)
       follows(case.rules, last.original, facts, facts.market_value, this.original)
         and follows(case.rules, last.corrected, facts, ceiling, this.corrected)
     }
 }
 
-pub spec fn first_value(appeal: Appeal, through: Int) -> Int {
-  if through < appeal.year { return appeal.original_taxable_value }
+// Through this year, no decision is left out.
+pub spec fn final_year(case: Case) -> Int { case.appeal.year + case.years.size - 1 }
+
+pub spec fn first_value(appeal: Appeal) -> Int {
   appeal.corrected_taxable_value
     else min(appeal.original_taxable_value, appeal.corrected_market_value)
 }
@@ -109,8 +129,7 @@ pub spec fn freeze_reaches(case: Case, at: Int) -> Bool {
 pub spec fn ceiling_at(case: Case, through: Int, at: Int, previous: Int) -> Int {
   facts = case.years.get(at) else return 0
   ceiling = ceiling_of(facts, through)
-  is_frozen = through >= case.appeal.year and freeze_reaches(case, at)
-  if is_frozen { min(ceiling, previous + facts.additions) } else { ceiling }
+  if freeze_reaches(case, at) { min(ceiling, previous + facts.additions) } else { ceiling }
 }
 
 // The same, apart from the freeze: the year's market value, and whatever is decided.
@@ -122,8 +141,8 @@ pub spec fn ceiling_of(facts: TaxYear, through: Int) -> Int {
 }
 
 // What an owner can count on in any history that follows the rules.
-pub proof fn carried_history_is_safe(case: Case, through: Int, history: [Values]) {
-  require can_be_carried(case), is_carried(case, through, history)
+pub proof fn carried_history_is_safe(case: Case, history: [Values]) {
+  require can_be_carried(case), is_carried(case, history)
 
   claim every at in 0..history.size {
     history[at].corrected <= history[at].original <= case.years[at].market_value
@@ -146,7 +165,7 @@ pub proof fn carried_history_is_safe(case: Case, through: Int, history: [Values]
 
   // By induction on the years: a value that starts no higher than another ends no higher.
   last = history.size - 1
-  if last > 0 { carried_history_is_safe(case, through, history[..last]) }
+  if last > 0 { carried_history_is_safe(case, history[..last]) }
 }
 
 // Says that no year from the one at `first` to the one at `last` has a decision.
@@ -156,34 +175,71 @@ pub spec fn has_no_decision(years: [TaxYear], first: Int, last: Int) -> Bool {
   }
 }
 
-// The corrected value in the year at `at`, if the case had no decision after the year `through`.
-pub spec fn value_through(case: Case, through: Int, at: Int) -> Int {
+// The original value in the year at `at`.
+pub spec fn original_at(case: Case, at: Int) -> Int {
   claim 0 <= result <= 1_000_000_000_000
 
-  if not (0 < at < case.years.size) { return first_value(case.appeal, through) }
-  previous = value_through(case, through, at - 1)
+  if not (0 < at < case.years.size) { return case.appeal.original_taxable_value }
+  facts = case.years[at]
+  highest_value(case.rules, original_at(case, at - 1), facts, facts.market_value)
+}
+
+// The corrected value in the year at `at`, if the case had no later decision after the year
+// `through`.
+pub spec fn corrected_at(case: Case, through: Int, at: Int) -> Int {
+  claim 0 <= result <= 1_000_000_000_000
+
+  if not (0 < at < case.years.size) { return first_value(case.appeal) }
+  previous = corrected_at(case, through, at - 1)
   highest_value(case.rules, previous, case.years[at], ceiling_at(case, through, at, previous))
+}
+
+// The value in the year at `at`, with just the decisions from before `year`. There are none before
+// the appeal.
+pub spec fn value_before(case: Case, year: Int, at: Int) -> Int {
+  if year == case.appeal.year { original_at(case, at) } else { corrected_at(case, year - 1, at) }
 }
 
 pub spec fn highest_value(rules: Rules, previous: Int, facts: TaxYear, ceiling: Int) -> Int {
   claim if previous >= 0 and ceiling >= 0 { 0 <= result <= ceiling }
+  claim if previous >= 0 { follows(rules, previous, facts, ceiling, result) }
 
   if facts.sale == :resetting { return ceiling }
   rate = min(rules.cap_percent.units, (facts.inflation_percent else rules.cap_percent).units)
   min(previous * (1_000_000 + rate) / 1_000_000 + facts.additions, ceiling)
 }
 
-// Only one history follows the rules, and it's the one that `value_through` gives.
-pub proof fn carried_history_is_unique(case: Case, through: Int, history: [Values]) {
-  require can_be_carried(case), is_carried(case, through, history)
+// The history that `original_at` and `corrected_at` give follows the rules.
+proof fn plain_values_are_carried(case: Case, history: [Values]) {
+  require can_be_carried(case), history.size == case.years.size
+  require every at in 0..history.size {
+    history[at].original == original_at(case, at)
+      and history[at].corrected == corrected_at(case, final_year(case), at)
+  }
+
+  claim is_carried(case, history)
+}
+
+// No other history does.
+pub proof fn carried_history_is_unique(case: Case, history: [Values]) {
+  require can_be_carried(case), is_carried(case, history)
 
   claim every at in 0..history.size {
-    history[at].original == value_through(case, case.appeal.year - 1, at)
-      and history[at].corrected == value_through(case, through, at)
+    history[at].original == original_at(case, at)
+      and history[at].corrected == corrected_at(case, final_year(case), at)
   }
 
   last = history.size - 1
-  if last > 0 { carried_history_is_unique(case, through, history[..last]) }
+  if last > 0 { carried_history_is_unique(case, history[..last]) }
+}
+
+// Whichever later decisions are counted, the corrected value is no more than the original.
+pub proof fn decisions_only_lower(case: Case, through: Int, at: Int) {
+  require can_be_carried(case), 0 <= at < case.years.size
+
+  claim corrected_at(case, through, at) <= original_at(case, at)
+
+  if at > 0 { decisions_only_lower(case, through, at - 1) }
 }
 
 // Counting the year at `position` raises no value. It changes none unless that year has a decision,
@@ -191,8 +247,8 @@ pub proof fn carried_history_is_unique(case: Case, through: Int, history: [Value
 pub proof fn a_year_only_lowers(case: Case, position: Int, at: Int) {
   require can_be_carried(case), 0 <= position < case.years.size, 0 <= at < case.years.size
 
-  spec before = value_through(case, case.appeal.year + position - 1, at)
-  spec after = value_through(case, case.appeal.year + position, at)
+  spec before = value_before(case, case.appeal.year + position, at)
+  spec after = corrected_at(case, case.appeal.year + position, at)
   claim after <= before
   claim if at < position or (position > 0 and case.years[position].decision is none) {
     after == before
@@ -206,19 +262,16 @@ pub proof fn a_reset_forgets(case: Case, year: Int, sold: Int, at: Int) {
   require can_be_carried(case), 1 <= sold <= at < case.years.size
   require case.years[sold].sale == :resetting, year < case.years[sold].year
 
-  claim value_through(case, year - 1, at) == value_through(case, year, at)
+  claim value_before(case, year, at) == corrected_at(case, year, at)
 
   if at > sold { a_reset_forgets(case, year, sold, at - 1) }
 }
 
 // The roll's value already has that year's cap, additions and reset in it. So unless the decision
 // sets a taxable value, the appeal only lowers the ceiling.
-fn appealed_values(appeal: Appeal, through: Int) -> Values {
-  original = appeal.original_taxable_value
-  if through < appeal.year { return Values { original, corrected: original } }
-
-  corrected = appeal.corrected_taxable_value else min(original, appeal.corrected_market_value)
-  Values { original, corrected }
+fn appealed_value(appeal: Appeal) -> Dollars {
+  appeal.corrected_taxable_value
+    else min(appeal.original_taxable_value, appeal.corrected_market_value)
 }
 
 // A later decision never raises the value, even if it sets a higher one.

@@ -71,8 +71,7 @@ proof fn given_values_agree(
 ) {
   require adds_years_up_to_the_claim(case, longer)
   require cases.can_be_carried(case), cases.can_be_carried(longer)
-  require values.is_carried(case, case.appeal.year + case.years.size - 1, history)
-  require values.is_carried(longer, case.appeal.year + longer.years.size - 1, longer_history)
+  require values.is_carried(case, history), values.is_carried(longer, longer_history)
   require 0 <= at < history.size <= longer_history.size
 
   claim history[at] == longer_history[at]
@@ -84,9 +83,7 @@ proof fn given_values_agree(
 
 // Once the values have met and the freeze is over, only a decision can part them.
 proof fn no_gap_opens(case: Case, history: [Values], first: Int, at: Int) {
-  spec through = case.appeal.year + case.years.size - 1
-
-  require cases.can_be_carried(case), values.is_carried(case, through, history)
+  require cases.can_be_carried(case), values.is_carried(case, history)
   require 1 <= first <= at < history.size
   require gap_of(history[first - 1]) == 0, not values.freeze_reaches(case, first)
   require values.has_no_decision(case.years, first, at)

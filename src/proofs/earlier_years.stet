@@ -41,16 +41,10 @@ proof fn reports_agree(case: Case, other: Case, first: Int, report: Report, othe
 
   claim agree_before(case.appeal.year + first, report, other_report)
 
-  through = case.appeal.year + case.years.size - 1
-  values.carried_history_is_unique(case, through, report.years.map(each => each.taxable_value))
-  values.carried_history_is_unique(
-    other,
-    through,
-    other_report.years.map(each => each.taxable_value),
-  )
+  values.carried_history_is_unique(case, report.years.map(each => each.taxable_value))
+  values.carried_history_is_unique(other, other_report.years.map(each => each.taxable_value))
   prove every at in 0..first { report.years[at] == other_report.years[at] } by {
-    values_agree(case, other, first, case.appeal.year - 1, at)
-    values_agree(case, other, first, through, at)
+    values_agree(case, other, first, final_year(case), at)
     only_one_year_fits(case, case.years[at], report.years[at], other_report.years[at])
   }
 
@@ -65,7 +59,8 @@ proof fn values_agree(case: Case, other: Case, first: Int, through: Int, at: Int
   require differ_only_in_later_decisions(case, other, first), cases.can_be_carried(case)
   require 0 <= at < case.years.size, at < first or through < case.appeal.year + first
 
-  claim values.value_through(case, through, at) == values.value_through(other, through, at)
+  claim values.original_at(case, at) == values.original_at(other, at)
+  claim values.corrected_at(case, through, at) == values.corrected_at(other, through, at)
 
   if at > 0 { values_agree(case, other, first, through, at - 1) }
 }
@@ -115,9 +110,10 @@ proof fn only_one_share_fits(
     totals_agree(case, other, first, share.year, part)  // A share is the difference of these two.
   }
 
-  history = decisions.values_around(case, share.year)
-  other_history = decisions.values_around(other, share.year)
-  prove every at in 0..case.years.size { history[at] == other_history[at] } by {
+  prove every at in 0..case.years.size {
+    values.value_before(case, share.year, at) == values.value_before(other, share.year, at)
+      and values.corrected_at(case, share.year, at) == values.corrected_at(other, share.year, at)
+  } by {
     values_agree(case, other, first, share.year - 1, at)
     values_agree(case, other, first, share.year, at)  // Its benefit is the gap between these two.
   }
@@ -134,7 +130,6 @@ proof fn totals_agree(case: Case, other: Case, first: Int, through: Int, part: S
     decisions.cents_in_year(case, through, part, at)
       == decisions.cents_in_year(other, through, part, at)
   } by {
-    values_agree(case, other, first, case.appeal.year - 1, at)
-    values_agree(case, other, first, through, at)  // The saving is on the gap between these two.
+    values_agree(case, other, first, through, at)
   }
 }

@@ -39,18 +39,13 @@ proof fn unfrozen_parts_agree(case: Case, longer: Case, report: Report, longer_r
 
   claim keeps_what_is_not_frozen(report, longer_report)
 
-  through = case.appeal.year + case.years.size - 1
-  values.carried_history_is_unique(case, through, report.years.map(each => each.taxable_value))
-  values.carried_history_is_unique(
-    longer,
-    through,
-    longer_report.years.map(each => each.taxable_value),
-  )
+  values.carried_history_is_unique(case, report.years.map(each => each.taxable_value))
+  values.carried_history_is_unique(longer, longer_report.years.map(each => each.taxable_value))
   only_one_year_fits(case, case.years[0], report.years[0], longer_report.years[0])
   prove every at in 0..case.years.size {
     report.years[at].taxable_value.original == longer_report.years[at].taxable_value.original
   } by {
-    a_longer_freeze_only_lowers(case, longer, case.appeal.year - 1, at)
+    a_longer_freeze_only_lowers(case, longer, final_year(case), at)
   }
 }
 
@@ -60,7 +55,7 @@ proof fn refund_only_grows(case: Case, longer: Case, report: Report, longer_repo
 
   claim report.total.refund <= longer_report.total.refund
 
-  through = case.appeal.year + case.years.size - 1
+  through = final_year(case)
   history = report.years.map(each => each.taxable_value)
   longer_history = longer_report.years.map(each => each.taxable_value)
   total_is_through_last_year(case, history, report.years, report.total)
@@ -80,19 +75,15 @@ proof fn a_years_refund_only_grows(case: Case, longer: Case, through: Int, at: I
   claim decisions.cents_in_year(case, through, :refund, at)
     <= decisions.cents_in_year(longer, through, :refund, at)
 
-  a_longer_freeze_only_lowers(case, longer, case.appeal.year - 1, at)
   a_longer_freeze_only_lowers(case, longer, through, at)
 }
 
-// With `through` before the appeal's year, these are the original values.
 proof fn a_longer_freeze_only_lowers(case: Case, longer: Case, through: Int, at: Int) {
   require differ_only_in_a_longer_freeze(case, longer), cases.can_be_carried(case)
   require 0 <= at < case.years.size
 
-  spec before = values.value_through(case, through, at)
-  spec after = values.value_through(longer, through, at)
-  claim after <= before
-  claim if through < case.appeal.year { after == before }
+  claim values.original_at(longer, at) == values.original_at(case, at)
+  claim values.corrected_at(longer, through, at) <= values.corrected_at(case, through, at)
 
   if at > 0 { a_longer_freeze_only_lowers(case, longer, through, at - 1) }
 }

@@ -8,9 +8,9 @@ proof fn total_is_through_last_year(
   years: [RebuiltYear],
   total: Saving,
 ) {
-  spec through = case.appeal.year + case.years.size - 1
+  spec through = final_year(case)
 
-  require cases.can_be_carried(case), values.is_carried(case, through, history)
+  require cases.can_be_carried(case), values.is_carried(case, history)
   require years.size == history.size == case.years.size
   require every at in 0..years.size {
     is_year_for(case, case.years[at], history[at], years[at]) and is_settled(years[at])
@@ -22,7 +22,7 @@ proof fn total_is_through_last_year(
   claim total.unpaid.units == decisions.cents_through(case, through, :unpaid)
   claim total.too_old.units == decisions.cents_through(case, through, :too_old)
 
-  values.carried_history_is_unique(case, through, history)
+  values.carried_history_is_unique(case, history)
   prove every at in 0..years.size {
     every part: SavingPart {
       cents_of(part, years[at].total) == decisions.cents_in_year(case, through, part, at)
