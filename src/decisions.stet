@@ -1,6 +1,6 @@
 // Works out what each decision is worth: what it adds to the earlier ones, with the later ones left
 // out. The appeal is the first decision.
-part shares
+part shares, proofs/sharing
 
 import ./amounts { Dollars, Year }
 import ./benefits { Benefit }
