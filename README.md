@@ -278,7 +278,7 @@ Three more rules compare a case with a changed one, and are proved wherever both
   changes the total `refund` (src/proofs/added_years.stet).
 
 It's also proved that `rebuild` always ends, and never panics. It returns a report for every case
-that passes the checks in src/cases.stet and has up to 92,233 levies. It refuses every case that
+that passes the checks in src/checks.stet and has up to 92,233 levies. It refuses every case that
 doesn't pass them, with a `Problem` that's true of the case.
 
 The proofs start at the `Case` and stop at the `Report` or the `Problem`. These are only tested:

@@ -9,6 +9,7 @@ import ./src/bills
 import ./src/cases
 import ./src/decisions
 import ./src/doubts
+import ./src/problems
 import ./src/reports
 import ./src/sums
 import ./src/values
@@ -46,7 +47,7 @@ pub type WholeYear = doubts.WholeYear
 pub type MissingBody = doubts.MissingBody
 
 // Why there may be no report.
-pub type Problem = cases.Problem
+pub type Problem = problems.Problem
 pub type TooLarge = sums.TooLarge
 
 // The units of both.

@@ -5,6 +5,7 @@ import ./benefits { Benefit, Cause, Ending, Standing }
 import ./cases { Appeal, Case, Decision, Levy, Rules, Sale, TaxYear }
 import ./amounts { Mills, Percent, Usd }
 import ./bills
+import ./problems { Problem }
 import ./reports
 import ./statements
 import ./values
@@ -138,7 +139,7 @@ fn checked_case_of(drawn: Drawn, property: Property) -> Case {
   case = case_of(drawn, property)
   decided = case.years.filter(facts => facts.decision is not none)
   extra = decided.get(100) else return case
-  expect reports.rebuild(case) fails cases.Problem.too_many_decisions(extra.year)
+  expect reports.rebuild(case) fails Problem.too_many_decisions(extra.year)
   without_decisions(case, extra.year - case.appeal.year)
 }
 

@@ -6,10 +6,11 @@ import json { Json }
 import ./amounts { Dollars, Usd, Year }
 import ./benefits { Benefit, Ending }
 import ./bills { Bill, Saving, has_bill_from, is_bill_for, is_fair }
-import ./cases { Appeal, Case, Problem, TaxYear, has_problem, is_sound }
+import ./cases { Appeal, Case, TaxYear, has_problem, is_sound }
 import ./decisions { DecisionShare }
 import ./doubts { Doubt }
 import ./names
+import ./problems { Problem }
 import ./sums {
   SavingPart, TooLarge, cents_of, could_come_from, has_no_debt, have_same_totals, is_total,
   is_within_sum, levies_that_always_fit, levy_count, sums_fit,
@@ -36,7 +37,7 @@ pub data RebuiltYear {
   total: Saving,
 }
 
-// Fails with a cases.Problem or TooLarge. The claims' terms are in promises.stet, under the same
+// Fails with a Problem or TooLarge. The claims' terms are in promises.stet, under the same
 // headings.
 pub fn rebuild(case: Case) -> Report {
   // Which cases get a report.

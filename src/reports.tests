@@ -63,7 +63,7 @@ test "an old year needs no bills to pass its value forward" {
 }
 
 test "a case that's refused has no report" {
-  expect rebuild(Case { ..sold, years: [] }) fails cases.Problem.no_years
+  expect rebuild(Case { ..sold, years: [] }) fails Problem.no_years
 }
 
 // Each levy saves a trillion dollars.

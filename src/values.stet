@@ -2,16 +2,15 @@
 part value_rules, proofs/carrying
 
 import ./amounts { Change, Dollars, Year, whole_percent }
-import ./cases {
-  Appeal, Case, Decision, Problem, Rules, TaxYear, can_be_carried, has_problem, is_sound,
-}
+import ./cases { Appeal, Case, Decision, Rules, TaxYear, can_be_carried, has_problem, is_sound }
+import ./problems { Problem }
 
 // One year's taxable value, before exemptions: without the decisions, and with them.
 pub data Values { original: Dollars, corrected: Dollars }
 
 pub fn Values.gap(self) -> Int { @original - @corrected }
 
-// Returns the values for each of the case's years, or fails with a cases.Problem. It doesn't ask
+// Returns the values for each of the case's years, or fails with a Problem. It doesn't ask
 // which years can be refunded, since the old ones pass their values forward too.
 pub fn carry_forward(case: Case) -> List<Values> {
   claim succeeds == is_sound(case)
