@@ -8,22 +8,23 @@ pub fn Case.check(self) fails Problem {
 
   first = @years.first() else fail Problem.no_years
   for at, facts in @years {
-    expected = @appeal.year + at
-    if facts.year != expected { fail Problem.unexpected_year(expected, facts.year) }
-    check_bodies(facts)
+    check_year_is(@appeal.year + at, facts)
+    check_no_body_repeats(facts)
   }
 
-  check_names(@years)
+  check_no_names_are_alike(@years)
   check_appeal(@appeal, first)
-  for facts in @years {
-    if facts.additions > facts.market_value { fail Problem.additions_above_market(facts.year) }
-  }
-
+  check_additions(@years)
   check_decisions(@years)
 }
 
-// A line that was entered twice would be refunded twice.
-fn check_bodies(facts: TaxYear) {
+fn check_year_is(expected: Int, facts: TaxYear) {
+  if facts.year != expected { fail Problem.unexpected_year(expected, facts.year) }
+}
+
+// Looks for exactly the same name within one year. A line that was entered twice would be refunded
+// twice.
+fn check_no_body_repeats(facts: TaxYear) {
   claim succeeds == has_distinct_bodies(facts.levies)
   claim if fails Problem(problem) {
     problem is :repeated_body(year, body) and year == facts.year and is_repeated(body, facts.levies)
@@ -40,10 +41,11 @@ fn check_bodies(facts: TaxYear) {
   }
 }
 
-// Everything else compares names exactly. So a second spelling would be refunded again in the same
-// year, and in another year would get a total of its own. A bill's "Total" line would refund every
-// levy again.
-fn check_names(years: [TaxYear]) {
+// Looks through all the years for a name that's like a different one, or like "Total". Everything
+// else compares names exactly. So a second spelling would be refunded again in the same year, and
+// in another year would get a total of its own. A bill's "Total" line would refund every levy
+// again.
+fn check_no_names_are_alike(years: [TaxYear]) {
   claim succeeds == (spells_bodies_one_way(years) and names_no_total(years))
   claim if fails Problem(problem) {
     match problem {
@@ -90,6 +92,13 @@ fn check_appeal(appeal: Appeal, facts: TaxYear) {
   if appeal.corrected_taxable_value is some(value) {
     if value > appeal.original_taxable_value { fail Problem.appeal_raises_value }
     if value > appeal.corrected_market_value { fail Problem.corrected_taxable_above_market }
+  }
+}
+
+// A year's market value includes its additions.
+fn check_additions(years: [TaxYear]) {
+  for facts in years {
+    if facts.additions > facts.market_value { fail Problem.additions_above_market(facts.year) }
   }
 }
 
