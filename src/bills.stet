@@ -29,8 +29,11 @@ pub fn Saving.minus(self, other: Saving) -> Saving {
 
 pub data Bill { body: Text, original_tax: Tax, corrected_tax: Tax, paid: Tax, saving: Saving }
 
-// A payment that isn't the rebuilt bill may mean that a rate or an exemption was given wrongly.
-pub fn Bill.was_paid_as_rebuilt(self) -> Bool { @paid == @original_tax }
+// Any other payment may mean that the bill was reissued, or that a rate or an exemption is wrong.
+internal fn Bill.was_paid_original_tax(self) -> Bool { @paid == @original_tax }
+
+// The old name of `was_paid_original_tax`. Programs that import the library may still call it.
+pub fn Bill.was_paid_as_rebuilt(self) -> Bool { @was_paid_original_tax() }
 
 pub fn rebuild_bill(levy: Levy, values: Values, is_refundable: Bool) -> Bill {
   require values.corrected <= values.original

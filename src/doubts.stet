@@ -201,7 +201,7 @@ fn doubts_about_bills(rebuilt: RebuiltYear) -> List<Doubt> {
   if rebuilt.bills.is_empty() and could_refund(rebuilt) { return [:no_levies(WholeYear { year })] }
 
   rebuilt.bills
-    .filter(bill => not bill.was_paid_as_rebuilt())
+    .filter(bill => not bill.was_paid_original_tax())
     .map(bill => doubt_about_payment(year, bill))
 }
 

@@ -231,7 +231,7 @@ data Omissions {
 test "To check names just the years whose refunds are lost to what a case leaves out" (
   drawn: Omissions,
 ) {
-  // With a cap of 0, every bill is paid as rebuilt, and so isn't pointed out itself.
+  // With a cap of 0, every payment is the original tax, and so isn't pointed out itself.
   var whole = house.claimed_at_once([Levy { body: "City", mills: 10, paid: 4000 }])
   whole.rules = Rules { cap_percent: 0, refund_years: drawn.refund_years }
   whole.appeal.claim_year = 2021 + drawn.years_to_claim
@@ -311,7 +311,7 @@ data Forgotten {
 }
 
 test "To check accounts for each refund that's lost to a levy that's left out" (drawn: Forgotten) {
-  // With a cap of 0, every bill is paid as rebuilt, and so isn't pointed out itself.
+  // With a cap of 0, every payment is the original tax, and so isn't pointed out itself.
   var given = house.claimed_at_once([]), bodies = List<BodyNumber>()
   given.rules = Rules { cap_percent: 0, refund_years: drawn.refund_years }
   given.appeal.claim_year = 2026

@@ -124,15 +124,21 @@ fn body_rows(before: [Text], name: Str, after: [Text]) -> List<List<Text>> {
 }
 
 fn doubt_lines(report: Report) -> Text {
-  mispaid = mispaid_bills(report.years)
+  pointed_out = bills_pointed_out(report.years)
   var text = ""
   for doubt in report.to_check {
     text.add(match doubt {
       :refund_spans_sale(sale) => spanned_sale_line(sale)
       :set_value_not_used(unused) => set_value_line(unused, report.years)
-      :paid_as_corrected(payment) =>
-        paid_as_corrected_line(payment.year, bill_for(payment, mispaid))
-      :payment_differs(payment) => payment_line(payment.year, bill_for(payment, mispaid))
+      :paid_as_corrected(payment) => {
+        remark = "its corrected tax, so this saving may already have been given"
+        payment_line(payment.year, bill_for(payment, pointed_out), remark)
+      }
+      :payment_differs(payment) => {
+        bill = bill_for(payment, pointed_out)
+        remark = "but its original tax works out to ${money(bill.original_tax)}"
+        payment_line(payment.year, bill, remark)
+      }
       :no_levies(each) => "{each.year}: the taxable value is lower, but no levies were given.\n"
       :year_not_given(each) => not_given_line(each.year, report.benefit)
       :missing_body(missing) => missing_body_line(missing)
@@ -154,12 +160,13 @@ fn set_value_line(unused: SetValue, years: [RebuiltYear]) -> Text {
     + "but it's already ${rebuilt.taxable_value.corrected.with_commas()}.\n"
 }
 
-// A year may have too many bills to search them for each payment.
-fn mispaid_bills(years: [RebuiltYear]) -> Map<Payment, Bill> {
+// The bills whose payments are under "To check", whether they differ or were paid as corrected. A
+// year may have too many bills to search them for each payment.
+fn bills_pointed_out(years: [RebuiltYear]) -> Map<Payment, Bill> {
   var found = Map<Payment, Bill>()
   for rebuilt in years {
     for bill in rebuilt.bills {
-      if bill.was_paid_as_rebuilt() { continue }
+      if bill.was_paid_original_tax() { continue }
       found[Payment { year: rebuilt.year, body: bill.body }] = bill
     }
   }
@@ -167,18 +174,12 @@ fn mispaid_bills(years: [RebuiltYear]) -> Map<Payment, Bill> {
   found
 }
 
-fn bill_for(payment: Payment, mispaid: Map<Payment, Bill>) -> read Bill {
-  mispaid.get(payment) else panic("a payment that's pointed out has a bill")
+fn bill_for(payment: Payment, pointed_out: Map<Payment, Bill>) -> read Bill {
+  pointed_out.get(payment) else panic("a payment that's pointed out has a bill")
 }
 
-fn paid_as_corrected_line(year: Year, bill: Bill) -> Text {
-  "{year}: {printf.replace_control_chars(bill.body)} was paid ${money(bill.paid)}, "
-    + "its corrected tax, so this saving may already have been given.\n"
-}
-
-fn payment_line(year: Year, bill: Bill) -> Text {
-  "{year}: {printf.replace_control_chars(bill.body)} was paid ${money(bill.paid)}, "
-    + "but its original tax works out to ${money(bill.original_tax)}.\n"
+fn payment_line(year: Year, bill: Bill, remark: Str) -> Text {
+  "{year}: {printf.replace_control_chars(bill.body)} was paid ${money(bill.paid)}, {remark}.\n"
 }
 
 // If the last year has no gap, only a freeze that's still running asks for more.
