@@ -39,6 +39,10 @@ pub fn model_corrected(case: Case, at: Int) -> Int {
   value
 }
 
+pub fn model_corrected_values(case: Case) -> List<Int> {
+  List.filled_by(case.years.size, at => model_corrected(case, at))
+}
+
 pub fn model_market(case: Case, at: Int) -> Int {
   if at == 0 { return case.appeal.corrected_market_value }
   if case.years[at].decision is some(won) { return won.corrected_market_value }
@@ -75,13 +79,10 @@ pub fn model_cents(value: Int, levy: Levy) -> Int {
   Int(billionths / 10_000_000) + if billionths % 10_000_000 >= 5_000_000 { 1 } else { 0 }
 }
 
-// The saving's refunded, unpaid and too old cents.
-pub fn model_saving(
-  levy: Levy,
-  original: Int,
-  corrected: Int,
-  is_too_old: Bool,
-) -> (Int, Int, Int) {
+// A saving's refunded, unpaid and too old cents.
+pub type Cents = (Int, Int, Int)
+
+fn model_saving(levy: Levy, original: Int, corrected: Int, is_too_old: Bool) -> Cents {
   (billed, owed) = (model_cents(original, levy), model_cents(corrected, levy))
   if is_too_old { return (0, 0, billed - owed) }
   if levy.paid.units >= billed { return (billed - owed, 0, 0) }
@@ -89,7 +90,7 @@ pub fn model_saving(
   (levy.paid.units - owed, billed - levy.paid.units, 0)
 }
 
-pub fn added(parts: [(Int, Int, Int)]) -> (Int, Int, Int) {
+pub fn added(parts: [Cents]) -> Cents {
   (parts.sum(part => part.0), parts.sum(part => part.1), parts.sum(part => part.2))
 }
 
@@ -97,26 +98,17 @@ fn is_in_time(case: Case, year: Int) -> Bool {
   case.appeal.claim_year - year <= case.rules.refund_years
 }
 
-// The total's cents, if `taxable` has each year's corrected value.
-pub fn model_total(case: Case, taxable: [Int]) -> (Int, Int, Int) {
-  var parts = List<(Int, Int, Int)>()
-  for at, facts in case.years {
-    original = model_original(case, at)
-    is_too_old = not is_in_time(case, facts.year)
-    for levy in facts.levies {
-      parts.push(model_saving(levy, original, taxable[at], is_too_old))
-    }
-  }
-
-  added(parts)
+// The saving on each levy of the year at `at`, if its corrected value is `corrected`.
+pub fn model_savings(case: Case, at: Int, corrected: Int) -> List<Cents> {
+  facts = case.years[at]
+  original = model_original(case, at)
+  is_too_old = not is_in_time(case, facts.year)
+  facts.levies.map(levy => model_saving(levy, original, corrected, is_too_old))
 }
 
-// The cents that are refunded for the year at `at`.
-fn model_refund(case: Case, at: Int) -> Int {
-  facts = case.years[at]
-  (original, corrected) = (model_original(case, at), model_corrected(case, at))
-  is_too_old = not is_in_time(case, facts.year)
-  facts.levies.sum(levy => model_saving(levy, original, corrected, is_too_old).0)
+// Each year's total, if `taxable` has each year's corrected value.
+pub fn model_totals(case: Case, taxable: [Int]) -> List<Cents> {
+  List.filled_by(case.years.size, at => added(model_savings(case, at, taxable[at])))
 }
 
 // ---- The benefit ----
@@ -174,68 +166,85 @@ pub fn model_to_check(case: Case) -> List<Pointed> {
     for levy in facts.levies { bodies.push_unique(levy.body) }
   }
 
+  refunds = model_totals(case, model_corrected_values(case)).map(total => total.0)
   var found = List<Pointed>()
-  refunds = List.filled_by(case.years.size, at => model_refund(case, at))
   for at, facts in case.years {
-    before = Usd.units(refunds[..at].sum())
-    if facts.sale == :resetting and before > 0 and refunds[at..].sum() > 0 {
-      words = "${before.text().with_commas()} of the refund is from before this year's sale, "
-        + "and may be another owner's"
-      found.push(pointed("refund_spans_sale", facts.year, ",\"refund_before\":{before}", words))
-    }
-
-    stands = model_corrected(case, at)
-    if facts.decision?.corrected_taxable_value is some(decided) and decided > stands {
-      words = "the decision sets the taxable value at ${decided.with_commas()}, "
-        + "but it's already ${stands.with_commas()}"
-      found.push(pointed("set_value_not_used", facts.year, ",\"set_value\":{decided}", words))
-    }
-
-    for levy in facts.levies {
-      billed = Usd.units(model_cents(model_original(case, at), levy))
-      if levy.paid == billed { continue }
-      start = "{levy.body} was paid ${levy.paid.text().with_commas()}"
-      fields = ",\"body\":\"{levy.body}\""
-      if levy.paid.units == model_cents(stands, levy) {
-        words = "{start}, its corrected tax, so this saving may already have been given"
-        found.push(pointed("paid_as_corrected", facts.year, fields, words))
-      } else {
-        words = "{start}, but its original tax works out to ${billed.text().with_commas()}"
-        found.push(pointed("payment_differs", facts.year, fields, words))
-      }
-    }
-
-    if could_refund(case, at) and facts.levies.is_empty() {
-      words = "the taxable value is lower, but no levies were given"
-      found.push(pointed("no_levies", facts.year, "", words))
-    }
-
-    for body in bodies {
-      missed = years_missing(case, body)
-      if missed.first() != at { continue }
-      later = missed.size - 1
-      words = "no levy was given for {body}"
-        + if later == 0 {
-          ""
-        } else {
-          ", nor in {later} later year{if later == 1 { "" } else { "s" }}"
-        }
-
-      fields = ",\"body\":\"{body}\",\"later_years\":{later}"
-      found.push(pointed("missing_body", facts.year, fields, words))
-    }
+    if spanned_sale(facts, refunds[..at], refunds[at..]) is some(sale) { found.push(sale) }
+    if unused_set_value(case, at) is some(unused) { found.push(unused) }
+    found.append(facts.levies.filter_map(levy => odd_payment(case, at, levy)))
+    if year_without_levies(case, at) is some(empty) { found.push(empty) }
+    found.append(bodies.filter_map(body => body_first_missed(case, at, body)))
   }
 
   for year in case.appeal.year + case.years.size..=case.appeal.claim_year {
-    if not is_in_time(case, year) { continue }
-    if model_gap(case, case.years.size - 1) > 0 {
-      words = "the benefit may have lasted, but this year wasn't given"
-      found.push(pointed("year_not_given", year, "", words))
-    } else if model_is_frozen(case, case.appeal.year + case.years.size) {
-      words = "the freeze may lower the value, but this year wasn't given"
-      found.push(pointed("year_not_given", year, "", words))
-    }
+    if year_not_given(case, year) is some(wanted) { found.push(wanted) }
   }
 
   found
+}
+
+// `earlier` has the refund of each year before this one, and `later` has the rest.
+fn spanned_sale(facts: TaxYear, earlier: [Int], later: [Int]) -> Pointed? {
+  before = Usd.units(earlier.sum())
+  if not (facts.sale == :resetting and before > 0 and later.sum() > 0) { return none }
+  words = "${before.text().with_commas()} of the refund is from before this year's sale, "
+    + "and may be another owner's"
+  pointed("refund_spans_sale", facts.year, ",\"refund_before\":{before}", words)
+}
+
+fn unused_set_value(case: Case, at: Int) -> Pointed? {
+  facts = case.years[at]
+  decided = try facts.decision?.corrected_taxable_value
+  stands = model_corrected(case, at)
+  if decided <= stands { return none }
+  words = "the decision sets the taxable value at ${decided.with_commas()}, "
+    + "but it's already ${stands.with_commas()}"
+  pointed("set_value_not_used", facts.year, ",\"set_value\":{decided}", words)
+}
+
+fn odd_payment(case: Case, at: Int, levy: Levy) -> Pointed? {
+  billed = Usd.units(model_cents(model_original(case, at), levy))
+  if levy.paid == billed { return none }
+
+  year = case.years[at].year
+  start = "{levy.body} was paid ${levy.paid.text().with_commas()}"
+  fields = ",\"body\":\"{levy.body}\""
+  if levy.paid.units == model_cents(model_corrected(case, at), levy) {
+    words = "{start}, its corrected tax, so this saving may already have been given"
+    pointed("paid_as_corrected", year, fields, words)
+  } else {
+    words = "{start}, but its original tax works out to ${billed.text().with_commas()}"
+    pointed("payment_differs", year, fields, words)
+  }
+}
+
+fn year_without_levies(case: Case, at: Int) -> Pointed? {
+  facts = case.years[at]
+  if not (could_refund(case, at) and facts.levies.is_empty()) { return none }
+  pointed("no_levies", facts.year, "", "the taxable value is lower, but no levies were given")
+}
+
+fn body_first_missed(case: Case, at: Int, body: Str) -> Pointed? {
+  missed = years_missing(case, body)
+  if missed.first() != at { return none }
+
+  later = missed.size - 1
+  plural = if later == 1 { "" } else { "s" }
+  ending = if later == 0 { "" } else { ", nor in {later} later year{plural}" }
+  fields = ",\"body\":\"{body}\",\"later_years\":{later}"
+  pointed("missing_body", case.years[at].year, fields, "no levy was given for {body}{ending}")
+}
+
+// `year` is after the case's last.
+fn year_not_given(case: Case, year: Int) -> Pointed? {
+  if not is_in_time(case, year) { return none }
+  reason = if model_gap(case, case.years.size - 1) > 0 {
+    "the benefit may have lasted"
+  } else if model_is_frozen(case, case.appeal.year + case.years.size) {
+    "the freeze may lower the value"
+  } else {
+    return none
+  }
+
+  pointed("year_not_given", year, "", "{reason}, but this year wasn't given")
 }

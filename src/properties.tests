@@ -9,8 +9,8 @@ import ./drawing {
   Body, Drawn, Property, Tiny, drawn_case, with_every_gap_refunded, without_decisions,
 }
 import ./model {
-  added, model_benefit, model_cents, model_corrected, model_market, model_original, model_saving,
-  model_to_check, model_total,
+  Cents, added, model_benefit, model_cents, model_corrected, model_corrected_values, model_market,
+  model_original, model_savings, model_to_check, model_totals,
 }
 import ./reports
 import ./statements
@@ -18,7 +18,7 @@ import ./values
 
 // ---- Against the model ----
 
-fn cents(saving: bills.Saving) -> (Int, Int, Int) {
+fn cents(saving: bills.Saving) -> Cents {
   (saving.refund.units, saving.unpaid.units, saving.too_old.units)
 }
 
@@ -26,7 +26,7 @@ fn expect_model_report(case: Case) {
   report = reports.rebuild(case)
   expect report.years.size == case.years.size
 
-  var lines = List<(Text, (Int, Int, Int))>(), history = List<(Int, Int)>()
+  var lines = List<(Text, Cents)>(), history = List<(Int, Int)>()
   for at, facts in case.years {
     original = model_original(case, at)
     corrected = model_corrected(case, at)
@@ -34,8 +34,7 @@ fn expect_model_report(case: Case) {
     expect rebuilt.taxable_value == values.Values { original, corrected }
     expect rebuilt.market_value == model_market(case, at)
 
-    is_too_old = case.appeal.claim_year - facts.year > case.rules.refund_years
-    savings = facts.levies.map(levy => model_saving(levy, original, corrected, is_too_old))
+    savings = model_savings(case, at, corrected)
     expect rebuilt.bills.map(bill => cents(bill.saving)) == savings
     expect cents(rebuilt.total) == added(savings)
     for position, levy in facts.levies { lines.push((levy.body, savings[position])) }
@@ -57,13 +56,13 @@ test "a report matches the model" (drawn: Drawn) {
 
 fn expect_model_shares(case: Case) {
   count = case.years.size
-  var expected = List<(Int, (Int, Int, Int), Benefit)>()
+  var expected = List<(Int, Cents, Benefit)>()
   var before = List.filled_by(count, at => model_original(case, at))
   for position, facts in case.years {
     if facts.year != case.appeal.year and facts.decision is none { continue }
     so_far = without_decisions(case, position + 1)
-    after = List.filled_by(count, at => model_corrected(so_far, at))
-    (more, less) = (model_total(case, after), model_total(case, before))
+    after = model_corrected_values(so_far)
+    (more, less) = (added(model_totals(case, after)), added(model_totals(case, before)))
     benefit = model_benefit(so_far, List.filled_by(count, at => (before[at], after[at])))
     expected.push((facts.year, (more.0 - less.0, more.1 - less.1, more.2 - less.2), benefit))
     before = after
@@ -103,7 +102,7 @@ test "the statement, the JSON and the library point out just what the model does
 
 // Each of these bodies has reissued all of its bills, and been paid in full.
 fn with_bills_reissued(take case: Case, bodies: [Body]) -> Case {
-  corrected = List.filled_by(case.years.size, at => model_corrected(case, at))
+  corrected = model_corrected_values(case)
   for at, edit facts in case.years {
     for edit levy in facts.levies {
       if bodies.any(body => body.name == levy.body) {
