@@ -19,20 +19,59 @@ expect_text() {
   grep -qF -- "$2" "$1" || { echo "expected '$2' in $1, but got: $(head "$1")"; exit 1; }
 }
 
-# The value never rises, so each of 20 bodies saves $1,000 in each of 9,999 years.
-awk 'BEGIN {
-  print "{\"rules\": {\"cap_percent\": 0, \"refund_years\": 9},"
-  print "\"appeal\": {\"year\": 1, \"claim_year\": 9999,"
-  print "\"original_taxable_value\": 400000, \"corrected_market_value\": 300000}, \"years\": ["
-  for (year = 1; year <= 9999; year++) {
-    printf "%s{\"year\": %d, \"market_value\": 400000, \"levies\": [", (year > 1 ? "," : ""), year
-    for (body = 1; body <= 20; body++)
-      printf "%s{\"body\": \"b%d\", \"mills\": 10, \"paid\": 4000}", (body > 1 ? "," : ""), body
-    print "]}"
-  }
-  print "]}"
-}' > long.json
+expect_lines() {
+  count=$(grep -cF -- "$2" out) || true
+  [ "$count" = "$1" ] || { echo "expected $1 lines with '$2', but got $count"; exit 1; }
+}
 
+# Prints an appeal of the year 1 that's claimed in 9999, of a house that's assessed at $400,000 in
+# every year. Each year has 20 levies of 10 mills. An argument NAME=VALUE changes a setting.
+make_case() {
+  awk 'BEGIN {
+    last_year = 9999
+    cap = 0
+    refund_years = 9
+    corrected = 300000
+    freeze = 0
+    paid = 4000
+
+    # Each year from first_decided to last_decided has a decision. The first is for `decided`
+    # dollars, and each other is for $100 less than the one before.
+    first_decided = 0
+    last_decided = 0
+    decided = 299900
+
+    sold_each_year = 0        # if 1, each year after the first has a resetting sale
+    new_bodies_each_year = 0  # if 1, no body has more than one levy
+    first_name = ""           # another name for the first levy of the year 1
+  }
+
+  function name_of(year, body) {
+    if (first_name != "" && year == 1 && body == 1) return first_name
+    return new_bodies_each_year ? "b" year "-" body : "b" body
+  }
+
+  END {
+    printf "{\"rules\": {\"cap_percent\": %d, \"refund_years\": %d},\n", cap, refund_years
+    printf "\"appeal\": {\"year\": 1, \"claim_year\": 9999, \"original_taxable_value\": 400000, "
+    if (freeze) printf "\"freeze_years\": %d, ", freeze
+    printf "\"corrected_market_value\": %d}, \"years\": [\n", corrected
+    for (year = 1; year <= last_year; year++) {
+      printf "%s{\"year\": %d, \"market_value\": 400000, ", (year > 1 ? "," : ""), year
+      if (sold_each_year && year > 1) printf "\"sale\": \"resetting\", "
+      if (first_decided <= year && year <= last_decided)
+        printf "\"decision\": {\"corrected_market_value\": %d}, ", decided - 100 * (year - first_decided)
+      printf "\"levies\": ["
+      for (body = 1; body <= 20; body++)
+        printf "%s{\"body\": \"%s\", \"mills\": 10, \"paid\": %d}", (body > 1 ? "," : ""), name_of(year, body), paid
+      print "]}"
+    }
+    print "]}"
+  }' "$@" /dev/null
+}
+
+# The value never rises, so each of 20 bodies saves $1,000 in each of 9,999 years.
+make_case > long.json
 expect_exit 0 "$PROGRAM" long.json
 expect_text out 'The refund is $200,000.00.'
 expect_text out 'Another $199,780,000.00 is too old for a refund.'
@@ -42,68 +81,50 @@ expect_exit 0 "$PROGRAM" --json < long.json
 expect_text out '"refund": 200000.00'
 
 # One levy's name has 2,000 digits. If every row were padded to it, there'd be 400 MB of them.
-sed "4s/\"b1\"/\"$(printf '%02000d' 0)\"/" long.json > wide.json
+make_case first_name="$(printf '%02000d' 0)" > wide.json
 size=$("$PROGRAM" wide.json | wc -c)
 [ "$size" -lt 50000000 ] || { echo "one long name made a statement of $size bytes"; exit 1; }
 
 # Each levy is from a body of its own, so 199,980 bodies are each missing from 9,998 years.
-awk '{ gsub(/"body": "b/, "&" NR "-"); sub(/"refund_years": 9/, "&999"); print }' long.json > sparse.json
+make_case new_bodies_each_year=1 refund_years=9999 > sparse.json
 expect_exit 0 "$PROGRAM" sparse.json
-expect_text out '2: no levy was given for b4-1, nor in 9997 later years.'
-count=$(grep -c 'no levy was given' out)
-[ "$count" = 199980 ] || { echo "expected 199980 missing bodies, but got $count"; exit 1; }
+expect_text out '2: no levy was given for b1-1, nor in 9997 later years.'
+expect_lines 199980 'no levy was given'
 
-# Gives a decision to each year from 2 to $1, for $100 less than the one before. Year 1 is on line 4.
-with_decisions() {
-  awk -v last="$1" 'NR >= 5 && NR <= last + 3 {
-    sub(/"levies"/, "\"decision\": {\"corrected_market_value\": " (300400 - 100 * NR) "}, &")
-  } { print }' long.json
-}
-
-with_decisions 101 > decided.json
+# There are as many later decisions as there may be, and then one more.
+make_case first_decided=2 last_decided=101 > decided.json
 expect_exit 0 "$PROGRAM" decided.json
 expect_text out 'The refund is $220,000.00.'
 expect_text out '101    not yet       200.00    0.00      197,780.00'
+mv out unfrozen
+
+make_case first_decided=2 last_decided=102 > too_many.json
+expect_exit 1 "$PROGRAM" too_many.json
+expect_text err 'the decision in 102 is one too many: a case may have 100 after the appeal'
 
 # With a cap of 3%, a freeze holds the values just as still, until it ends.
-with_freeze() {
-  sed -e 's/"cap_percent": 0/"cap_percent": 3/' -e "s/\"claim_year\"/\"freeze_years\": $1, &/" decided.json
-}
-
-mv out unfrozen
-with_freeze 9999 > frozen.json
+make_case first_decided=2 last_decided=101 cap=3 freeze=9999 > frozen.json
 expect_exit 0 "$PROGRAM" frozen.json
 cmp unfrozen out
 
-with_freeze 9997 > thawed.json
+make_case first_decided=2 last_decided=101 cap=3 freeze=9997 > thawed.json
 expect_exit 0 "$PROGRAM" thawed.json
 expect_text out 'in 9999 the taxable value is still $101,300 lower.'
 
 # The house is sold in each of 9,998 years, and won again in the last. The years between save nothing.
-awk '{ sub(/"refund_years": 9/, "&999") }
-  NR >= 5 { sub(/"levies"/, "\"sale\": \"resetting\", &") }
-  NR == 10002 { sub(/"levies"/, "\"decision\": {\"corrected_market_value\": 300000}, &") }
-  { print }' long.json > sold.json
+make_case sold_each_year=1 first_decided=9999 last_decided=9999 decided=300000 refund_years=9999 > sold.json
 expect_exit 0 "$PROGRAM" sold.json
-count=$(grep -cF ': $20,000.00 of the refund is from before' out)
-[ "$count" = 9998 ] || { echo "expected 9998 sales, but got $count"; exit 1; }
+expect_lines 9998 ': $20,000.00 of the refund is from before'
 
 # Every bill was reissued, and paid.
-sed 's/"paid": 4000/"paid": 3000/g' long.json > reissued.json
+make_case paid=3000 > reissued.json
 expect_exit 0 "$PROGRAM" reissued.json
-count=$(grep -cF 'was paid $3,000.00, its corrected tax' out)
-[ "$count" = 199980 ] || { echo "expected 199980 reissued bills, but got $count"; exit 1; }
+expect_lines 199980 'was paid $3,000.00, its corrected tax'
 
 # Only the first year of the longest freeze is given, and it has no gap.
-head -n 4 frozen.json | sed -e 's/300000/400000/' -e 's/"refund_years": 9/&999/' > stopped.json
-echo ']}' >> stopped.json
+make_case last_year=1 corrected=400000 cap=3 freeze=9999 refund_years=9999 > stopped.json
 expect_exit 0 "$PROGRAM" stopped.json
-count=$(grep -cF 'the freeze may lower the value' out)
-[ "$count" = 9998 ] || { echo "expected 9998 years not given, but got $count"; exit 1; }
-
-with_decisions 102 > too_many.json
-expect_exit 1 "$PROGRAM" too_many.json
-expect_text err 'the decision in 102 is one too many: a case may have 100 after the appeal'
+expect_lines 9998 'the freeze may lower the value'
 
 echo '{}' > empty.json
 expect_exit 1 "$PROGRAM" empty.json
