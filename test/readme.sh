@@ -5,20 +5,24 @@ set -eu
 project=$(dirname "$0")/..
 readme=$project/README.md
 
+# Prints README.md's fenced block in the given language.
+fenced() { awk -v start='```'"$1" '/^```/ { is_code = ($0 == start); next } is_code' "$readme"; }
+
 # The library example goes in a project of its own, as README.md says.
 stet new caller tool empty > /dev/null
 cd caller
 stet add "$project" local/appeals
-awk '/^```/ { is_code = ($0 == "```stet"); next } is_code' "$readme" > src/main.stet
+fenced stet > src/main.stet
 sed -n 's/.*prints `\([^`]*\)`.*/\1/p' "$readme" > promised
 [ -s promised ] || { echo "README.md doesn't say what its library example prints"; exit 1; }
 stet run src/main.stet > printed
 diff promised printed
 
-# The quoted start of the statement is its first paragraph.
-sed -n '/^    The refund is/,/^$/s/^    //p' "$readme" > promised
-"$PROGRAM" "$project/examples/house.json" > statement
-sed '/^$/,$d' statement | diff promised -
+# The first case is the file that its command names, and its whole statement is shown.
+example=$project/$(sed -n 's|^    tmp/main \(examples/small.json\)$|\1|p' "$readme")
+fenced json | diff - "$example"
+"$PROGRAM" "$example" > statement
+fenced text | diff - statement
 
 # The example of several decisions runs as shown, and its statement ends with the quoted table.
 example=$(sed -n 's|^    tmp/main \(examples/settlement.json\)$|\1|p' "$readme")
