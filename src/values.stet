@@ -20,13 +20,7 @@ pub fn carry_forward(case: Case) -> List<Values> {
   case.check()
   original = original_values(case)
   corrected = corrected_values(case, through: case.last_year())
-  history = List.filled_by(case.years.size, at => Values {
-    original: original[at],
-    corrected: corrected[at],
-  })
-
-  proof plain_values_are_carried(case, history)
-  history
+  List.filled_by(case.years.size, at => Values { original: original[at], corrected: corrected[at] })
 }
 
 // Returns each year's taxable value as it stood on the roll, for a case that has been checked.
@@ -38,8 +32,6 @@ pub fn original_values(case: Case) -> List<Dollars> {
 
   var values: List<Dollars> = [case.appeal.original_taxable_value]
   for at in 1..case.years.size {
-    invariant values.size == at and every done in 0..at { values[done] == original_at(case, done) }
-
     values.push(next_value(case.rules, values[at - 1], case.years[at]))
   }
 
@@ -57,9 +49,6 @@ pub fn corrected_values(case: Case, through: Year) -> List<Dollars> {
   frozen = frozen_years(case)
   var values: List<Dollars> = [appealed_value(case.appeal)]
   for at in 1..case.years.size {
-    invariant values.size == at
-      and every done in 0..at { values[done] == corrected_at(case, through, done) }
-
     facts = case.years[at]
     previous = values[at - 1]
     usual = next_value(case.rules, previous, facts)

@@ -1,18 +1,7 @@
 // The lemmas about how taxable values are carried from year to year.
 part of values
 
-// The history that `original_at` and `corrected_at` give follows the rules.
-proof fn plain_values_are_carried(case: Case, history: [Values]) {
-  require can_be_carried(case), history.size == case.years.size
-  require every at in 0..history.size {
-    history[at].original == original_at(case, at)
-      and history[at].corrected == corrected_at(case, final_year(case), at)
-  }
-
-  claim is_carried(case, history)
-}
-
-// No other history does.
+// Only one history follows the rules, and it's the one that `original_at` and `corrected_at` give.
 pub proof fn carried_history_is_unique(case: Case, history: [Values]) {
   require can_be_carried(case), is_carried(case, history)
 

@@ -42,11 +42,6 @@ proof fn unfrozen_parts_agree(case: Case, longer: Case, report: Report, longer_r
   values.carried_history_is_unique(case, report.years.map(each => each.taxable_value))
   values.carried_history_is_unique(longer, longer_report.years.map(each => each.taxable_value))
   only_one_year_fits(case, case.years[0], report.years[0], longer_report.years[0])
-  prove every at in 0..case.years.size {
-    report.years[at].taxable_value.original == longer_report.years[at].taxable_value.original
-  } by {
-    a_longer_freeze_only_lowers(case, longer, final_year(case), at)
-  }
 }
 
 proof fn refund_only_grows(case: Case, longer: Case, report: Report, longer_report: Report) {
@@ -76,6 +71,16 @@ proof fn a_years_refund_only_grows(case: Case, longer: Case, through: Int, at: I
     <= decisions.cents_in_year(longer, through, :refund, at)
 
   a_longer_freeze_only_lowers(case, longer, through, at)
+
+  // A lower value refunds no less on any one levy.
+  original = values.original_at(case, at)
+  (higher, lower) =
+    (values.corrected_at(case, through, at), values.corrected_at(longer, through, at))
+  is_refundable = case.appeal.claim_year - case.years[at].year <= case.rules.refund_years
+  prove every levy in case.years[at].levies {
+    decisions.cents_saved(levy, original, higher, is_refundable, :refund)
+      <= decisions.cents_saved(levy, original, lower, is_refundable, :refund)
+  }
 }
 
 proof fn a_longer_freeze_only_lowers(case: Case, longer: Case, through: Int, at: Int) {

@@ -39,8 +39,6 @@ proof fn only_a_decision_changes_values(case: Case, position: Int) {
   if position > 0 and case.years[position].decision is none {
     prove every at in 0..case.years.size {
       value_before(case, year, at) == corrected_at(case, year, at)
-    } by {
-      values.a_year_only_lowers(case, position, at)
     }
   }
 }
@@ -62,6 +60,7 @@ proof fn values_give_the_total(
     cents_between(case, original, corrected, part) == cents_through(case, through, part)
   }
 
+  // This is why no saving is negative, whichever decisions are counted.
   prove every at in 0..case.years.size { corrected[at] <= original[at] } by {
     values.decisions_only_lower(case, through, at)
   }
